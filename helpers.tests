@@ -1,0 +1,8 @@
+import ./stream { Piece, Stream }
+
+// Makes a stream from pairs of an address and a size.
+pub fn stream_of(buffers: [(Size, u32)]) -> Stream {
+  var stream = Stream.new()
+  for (address, size) in buffers { stream.push(Piece { address, size }) }
+  stream
+}

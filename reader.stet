@@ -1,0 +1,66 @@
+// A cursor over a request's readable buffers.
+//
+// It holds only their addresses, so each call takes the guest's memory. The bytes are still the
+// guest's, and may change between calls, so read a field once and check your own copy of it.
+
+must only panic explicitly
+
+import ./stream { Stream, TooShort }
+
+pub type Reader { stream: Stream }
+
+internal fn Reader.new(take stream: Stream) -> Reader { Reader { stream } }
+
+pub fn Reader.remaining(self) -> Size { @stream.remaining() }
+
+// Returns the rest of the current buffer, or its next `limit` bytes, without copying them. Returns
+// none at the end of the stream.
+pub inline fn Reader.next_chunk(edit self, memory: [u8], limit: Size = 1 << 32) -> [u8]? {
+  from memory
+  require limit > 0
+
+  if @remaining() == 0 { return none }
+  piece = @stream.advance(limit)
+  memory[piece.address..piece.end()]
+}
+
+// Fills all of `out` with the next bytes.
+pub inline fn Reader.read(edit self, memory: [u8], edit out: [u8]) fails TooShort {
+  @stream.need(out.size)
+  var done = 0
+  while done < out.size {
+    piece = @stream.advance(out.size - done)
+    out[done..done + piece.size].copy_from(memory[piece.address..piece.end()])
+    done += piece.size
+  }
+}
+
+pub fn Reader.skip(edit self, count: Size) fails TooShort {
+  @stream.need(count)
+  var left = count
+  while left > 0 { left -= @stream.advance(left).size }
+}
+
+pub inline fn Reader.byte(edit self, memory: [u8]) -> u8 fails TooShort {
+  var bytes = [u8(0); 1]
+  @read(memory, edit bytes)
+  bytes[0]
+}
+
+pub inline fn Reader.le16(edit self, memory: [u8]) -> u16 fails TooShort {
+  var bytes = [u8(0); 2]
+  @read(memory, edit bytes)
+  bytes.load_le16(0)
+}
+
+pub inline fn Reader.le32(edit self, memory: [u8]) -> u32 fails TooShort {
+  var bytes = [u8(0); 4]
+  @read(memory, edit bytes)
+  bytes.load_le32(0)
+}
+
+pub inline fn Reader.le64(edit self, memory: [u8]) -> u64 fails TooShort {
+  var bytes = [u8(0); 8]
+  @read(memory, edit bytes)
+  bytes.load_le64(0)
+}

@@ -1,0 +1,60 @@
+// A position in a list of checked buffers. A Reader and a Writer are each built on one.
+
+must only panic explicitly
+
+// A stretch of guest memory.
+pub data Piece { address: Size, size: u32 }
+
+// The next byte is `offset` bytes into `pieces[index]`. No piece is empty, and the position moves
+// on as soon as a piece is used up, so there's always a byte there unless the stream has ended.
+pub type Stream {
+  pub readonly pieces: List<Piece> = [],
+  index: Size = 0,
+  offset: u32 = 0,
+  pub readonly size: Size = 0,
+  pub readonly position: Size = 0,
+} where position <= size
+
+pub fn Stream.new() -> Stream { Stream {} }
+
+pub fn Stream.remaining(self) -> Size { @size - @position }
+
+pub inline fn Stream.push(edit self, piece: Piece) {
+  if piece.size == 0 { return }
+  @pieces.push(piece)
+  @size += piece.size
+}
+
+// Moves past as many of the next `limit` bytes as lie in one piece, and returns where they are.
+pub inline fn Stream.advance(edit self, limit: Size) -> Piece {
+  require @position < @size
+
+  piece = @pieces[@index]
+  left = piece.size - @offset
+  taken = Piece { address: piece.address + @offset, size: u32(min(Int(left), limit)) }
+  if taken.size == left {
+    @index += 1
+    @offset = 0
+  } else {
+    @offset += taken.size
+  }
+
+  @position += taken.size
+  taken
+}
+
+pub fn Piece.end(self) -> Int { @address + @size }
+
+// The guest's buffers have fewer bytes left than the device asked for. The cursor hasn't moved, and
+// nothing was read or written.
+pub data TooShort { wanted: Size, remaining: Size }
+
+TooShort is Shown {
+  fn text(self) -> Text {
+    "the guest's buffers have {@remaining} bytes left, and not {@wanted}"
+  }
+}
+
+pub inline fn Stream.need(self, wanted: Size) fails TooShort {
+  if wanted > @remaining() { fail TooShort { wanted, remaining: @remaining() } }
+}
