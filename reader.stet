@@ -7,7 +7,7 @@ must only panic explicitly
 
 import ./stream { Stream, TooShort }
 
-pub type Reader { stream: Stream }
+pub type Reader { internal stream: Stream }
 
 internal fn Reader.new(take stream: Stream) -> Reader { Reader { stream } }
 

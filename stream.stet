@@ -25,13 +25,19 @@ pub inline fn Stream.push(edit self, piece: Piece) {
   @size += piece.size
 }
 
+// How many of the next bytes lie in one piece.
+pub inline fn Stream.contiguous(self) -> u32 {
+  require @position < @size
+
+  @pieces[@index].size - @offset
+}
+
 // Moves past as many of the next `limit` bytes as lie in one piece, and returns where they are.
 pub inline fn Stream.advance(edit self, limit: Size) -> Piece {
   require @position < @size
 
-  piece = @pieces[@index]
-  left = piece.size - @offset
-  taken = Piece { address: piece.address + @offset, size: u32(min(Int(left), limit)) }
+  left = @contiguous()
+  taken = Piece { address: @pieces[@index].address + @offset, size: u32(min(Int(left), limit)) }
   if taken.size == left {
     @index += 1
     @offset = 0
