@@ -16,13 +16,15 @@ pub table Fault    | code: u16 | message: Str {
   outside_memory   | 5         | "the chain reaches outside guest memory"
   overwrites_ring  | 6         | "a writable buffer overlaps the ring"
   bad_flags        | 7         | "a descriptor's flags aren't allowed"
+  bad_table        | 8         | "an indirect table is empty, or ends partway through a descriptor"
 }
 
 Fault is Shown {
   fn text(self) -> Text { @message }
 }
 
-// Replaces `chain` with a copy of the descriptors that start at `head`.
+// Replaces `chain` with a copy of the descriptors that start at `head`. If they end in an indirect
+// table, the table's descriptors take the place of the one that names it.
 pub fn copy_chain(
   memory: [u8],
   ring: Layout,
@@ -34,6 +36,15 @@ pub fn copy_chain(
 
   chain.clear()
   copy_links(memory[ring.descriptors_at()..ring.posts_at()], head, max_buffers, edit chain)
+
+  // Only this one table is followed. Any other descriptor with the flag, whether it's in that table
+  // or has a second flag too, stays in the copy for `check_chain` to reject.
+  last = chain[chain.size - 1]
+  if last.flags != layout.indirect { return }
+  if last.size == 0 or last.size % descriptor_size != 0 { fail :bad_table }
+  table = piece_of(last, memory.size)
+  chain.truncate(chain.size - 1)
+  copy_links(memory[table.address..table.end()], 0, max_buffers, edit chain)
 }
 
 // Appends the descriptors that are linked from `first` in one table.

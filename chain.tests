@@ -1,4 +1,4 @@
-import ./layout { more, writable }
+import ./layout { indirect, more, writable }
 
 // The ring lies at 100..388, in 1000 bytes of memory.
 const ring = Layout { address: 100, slots: 4 }
@@ -13,6 +13,7 @@ fn link(next: u16) -> Descriptor { Descriptor { address: 0, size: 10, flags: mor
 fn walk(
   table: [Descriptor],
   head: u32 = 0,
+  at_400: [Descriptor] = [],
   max_buffers: Size = 100,
   max_bytes: Size = 2000,
 ) -> (List<(Int, Int)>, List<(Int, Int)>) {
@@ -21,6 +22,7 @@ fn walk(
     descriptor.store(edit memory, ring.descriptors_at() + 16 * i)
   }
 
+  for i, descriptor in at_400 { descriptor.store(edit memory, 400 + 16 * i) }
   var chain = List<Descriptor>(), reads = Stream.new(), writes = Stream.new()
   copy_chain(memory, ring, head, max_buffers, edit chain)
   check_chain(chain, memory.size, ring, max_bytes, edit reads, edit writes)
@@ -84,4 +86,39 @@ test "a writable buffer may lie next to the ring, but not on it" {
 
 test "an unknown flag is rejected" {
   expect walk([buffer(0, 1, 1 << each(3..16))]) fails :bad_flags
+}
+
+fn table_of(entries: u32) -> Descriptor { buffer(400, 16 * entries, indirect) }
+
+test "a chain goes on in an indirect table, which may be larger than the ring's" {
+  at_400 = [link(5), buffer(900, 7, writable), link(2), link(3), link(4), link(1)]
+  expect walk([table_of(6)], at_400: at_400) == ([(0, 10), (0, 10)], [(900, 7)])
+  expect walk([link(1), table_of(6)], at_400: at_400).0.size == 3
+}
+
+test "the limits cover both tables' buffers, and not the indirect table itself" {
+  table = [link(1), table_of(2)]
+  at_400 = [link(1), buffer(0, 10)]
+  expect walk(table, at_400: at_400, max_buffers: 3, max_bytes: 30) succeeds
+  expect walk(table, at_400: at_400, max_buffers: 2) fails :too_many_buffers
+  expect walk(table, at_400: at_400, max_bytes: 29) fails :too_many_bytes
+}
+
+test "an indirect table's links stay inside it, and don't loop" {
+  expect walk([table_of(1)], at_400: [link(1), buffer(0, 1)]) fails :bad_link
+  expect walk([table_of(2)], at_400: [link(1), link(0)]) fails :loops
+  expect walk([link(1), table_of(3)], at_400: [link(2), link(2), link(1)]) fails :loops
+}
+
+test "an indirect table has to be whole descriptors, in memory" {
+  expect walk([buffer(400, each(u32(0), 15, 17), indirect)]) fails :bad_table
+  expect walk([buffer(984, 16, indirect)]) succeeds
+  expect walk([buffer(985, 16, indirect)]) fails :outside_memory
+  expect walk([buffer(0xffff_ffff_ffff_fff0, 32, indirect)]) fails :outside_memory
+}
+
+test "an indirect table can't be nested, or have another flag" {
+  expect walk([table_of(1)], at_400: [table_of(1)]) fails :bad_flags
+  expect walk([buffer(400, 16, indirect | writable)]) fails :bad_flags
+  expect walk([Descriptor { ..table_of(1), flags: indirect | more, next: 1 }]) fails :bad_flags
 }
