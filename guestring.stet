@@ -1,3 +1,134 @@
 // The host side of a request ring that's shared with an untrusted guest.
+//
+// `Ring.next` takes a posted chain, and checks a private copy of it. The device uses the request's
+// reader and writer, and passes it to `Ring.complete`, at once or after later ones.
+//
+// Guest memory is one slice, whose indexes are the guest's addresses. Pass the same guest's memory
+// to every call. It may grow, but not shrink.
 
 pub module
+
+must only panic explicitly
+
+import ./chain
+import ./layout { Completion, Descriptor, Layout, Post, SlotCount }
+import ./reader
+import ./stream { Stream }
+import ./writer
+
+pub type Fault = chain.Fault
+pub type Reader = reader.Reader
+pub type Writer = writer.Writer
+pub type TooShort = stream.TooShort
+
+// What one guest may ask of the host. `max_buffers` and `max_bytes` are for each chain, and count
+// both directions together. Each request in flight holds 16 bytes for each of its buffers.
+pub data Limits { max_slots: Size = 1024, max_buffers: Size = 1024, max_bytes: Size = 1 << 24 }
+
+// A chain that was accepted. It can't be copied or dropped, and only `Ring.complete` uses it up.
+pub unique type Request { pub reader: Reader, pub writer: Writer }
+
+// A rejected chain has already been answered, so it's only reported for the host's log.
+pub type Arrival = accepted(Request) | rejected(Fault)
+
+// The guest can overwrite the counters in its memory, so the host keeps its own, which don't wrap.
+pub unique type Ring {
+  pub readonly layout: Layout,
+  pub readonly limits: Limits,
+  pub readonly taken: Int = 0,
+  pub readonly completed: Int = 0,
+  copied: List<Descriptor> = [],
+} where 0 <= completed <= taken, taken - completed <= layout.slots
+
+pub type SetupError = bad_slot_count | too_many_slots | outside_memory
+
+SetupError is Shown {
+  fn text(self) -> Text {
+    match self {
+      :bad_slot_count => "a ring's slots must be a power of two, up to 65536"
+      :too_many_slots => "the ring has more slots than Limits.max_slots"
+      :outside_memory => "the ring reaches outside guest memory"
+    }
+  }
+}
+
+// The guest's count of posts went backward, or it has more posts unanswered than the ring has
+// slots.
+pub data BadPostCount { posted: u32 }
+
+BadPostCount is Shown {
+  fn text(self) -> Text {
+    "the guest's count of posts, {@posted}, doesn't fit its ring"
+  }
+}
+
+// Attaches to a ring that the guest has cleared. `address` and `slots` may come from the guest.
+pub fn Ring.new(memory: [u8], address: u64, slots: u32, limits: Limits = Limits {}) -> Ring
+    fails SetupError {
+  slot_count = SlotCount.of(slots) else fail :bad_slot_count
+  if slot_count > limits.max_slots { fail :too_many_slots }
+  if address > u64(memory.size) { fail :outside_memory }
+  layout = Layout { address: Int(address), slots: slot_count }
+  if layout.end() > memory.size { fail :outside_memory }
+  Ring { layout, limits }
+}
+
+// How many requests have been accepted and not completed.
+pub fn Ring.in_flight(self) -> Size { @taken - @completed }
+
+// Takes the oldest post, or returns none if there isn't one. A failure changes nothing.
+pub fn Ring.next(edit self, edit memory: [u8]) -> Arrival? fails BadPostCount {
+  require @layout.end() <= memory.size
+
+  posted = memory.load_le32(@layout.posted_at())
+  waiting = posted -% u32.wrap(@taken)
+  if waiting == 0 { return none }
+  if waiting > @layout.slots - @in_flight() { fail BadPostCount { posted } }
+
+  post = Post.load(memory, @layout.post_at(u32.wrap(@taken)))
+  var readable = Stream.new(), writable = Stream.new()
+  @load_chain(memory, post.head, edit readable, edit writable) catch fault {
+    @mark_taken(edit memory)
+    @answer(edit memory, Completion { tag: post.tag, fault: fault.code })
+    return :rejected(fault)
+  }
+
+  @mark_taken(edit memory)
+  :accepted(Request {
+    reader: Reader.new(readable),
+    writer: Writer.new(writable, post.tag, @layout.address),
+  })
+}
+
+// Tells the guest that a request from this ring is done, and how many bytes its writer wrote.
+// `status` is passed on as it is, for the device and its driver to give a meaning to.
+pub fn Ring.complete(edit self, edit memory: [u8], take request: Request, status: u16 = 0) {
+  require @layout.end() <= memory.size
+  require request.writer.ring_address == @layout.address, @in_flight() > 0
+
+  Request { writer, .. } = take request
+  @answer(edit memory, Completion { tag: writer.tag, status, written: u64(writer.written()) })
+  _ = writer.finish()
+}
+
+inline fn Ring.load_chain(
+  edit self,
+  memory: [u8],
+  head: u32,
+  edit readable: Stream,
+  edit writable: Stream,
+) fails Fault {
+  chain.copy_chain(memory, @layout, head, @limits.max_buffers, edit @copied)
+  chain.check_chain(@copied, memory.size, @layout, @limits.max_bytes, edit readable, edit writable)
+}
+
+inline fn Ring.mark_taken(edit self, edit memory: [u8]) {
+  @taken += 1
+  memory.store_le32(@layout.taken_at(), u32.wrap(@taken))
+}
+
+inline fn Ring.answer(edit self, edit memory: [u8], completion: Completion) {
+  completion.store(edit memory, @layout.completion_at(u32.wrap(@completed)))
+  @completed += 1
+  memory.store_le32(@layout.completed_at(), u32.wrap(@completed))
+}

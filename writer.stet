@@ -10,9 +10,15 @@ import ./stream { Stream, TooShort }
 
 // The guest's tag is kept with the count, so that neither can be swapped for another request's. A
 // Writer can't be copied or dropped, which is why its request completes exactly once.
-pub unique type Writer { stream: Stream, pub readonly tag: u32 } must finish
+pub unique type Writer {
+  stream: Stream,
+  pub readonly tag: u32,
+  pub readonly ring_address: Size,
+} must finish
 
-internal fn Writer.new(take stream: Stream, tag: u32) -> Writer { Writer { stream, tag } }
+internal fn Writer.new(take stream: Stream, tag: u32, ring_address: Size) -> Writer {
+  Writer { stream, tag, ring_address }
+}
 
 internal fn Writer.finish(take self) -> Stream {
   Writer { stream, .. } = take self

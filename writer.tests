@@ -4,7 +4,7 @@ fn dots(count: Size) -> List<u8> { List.filled(count, u8('.')) }
 
 // Lends `use` a writer over these buffers, and returns its final count.
 fn written_by<E>(buffers: [(Size, u32)], use: fn(edit Writer) fails E) -> Size fails E {
-  var writer = Writer.new(stream_of(buffers), 0)
+  var writer = Writer.new(stream_of(buffers), 0, 0)
   use(edit writer) catch e {
     _ = writer.finish()
     fail e

@@ -1,0 +1,109 @@
+import ./guest { Guest, indirect, readable, writable }
+
+// The ring lies at 0..288, and the rest of memory is dots.
+const small = Layout { address: 0, slots: 4 }
+
+fn start() -> (List<u8>, Guest, Ring) {
+  var memory = List.filled(1000, u8('.'))
+  driver = Guest.new(edit memory, small)
+  ring = Ring.new(memory, 0, 4)
+  (memory, driver, ring)
+}
+
+fn Ring.accept(edit self, edit memory: [u8]) -> Request {
+  arrival = @next(edit memory) catch e { panic("{e}") } else panic("nothing was posted")
+  match take arrival {
+    :accepted(request) => request
+    :rejected(fault) => panic("{fault}")
+  }
+}
+
+// Returns why the next chain was rejected, or none if there's no post.
+fn Ring.rejection(edit self, edit memory: [u8]) -> Fault? {
+  match try @next(edit memory) {
+    :accepted(_request) => panic("the chain was accepted")
+    :rejected(fault) => fault
+  }
+}
+
+fn Request.say(edit self, edit memory: [u8], text: Str) {
+  @writer.write(edit memory, text) catch e { panic("{e}") }
+}
+
+test "a request completes with its tag, its status and the count that was written" {
+  var (memory, driver, ring) = start()
+  expect ring.rejection(edit memory) is none
+  memory[500..502].copy_from("hi")
+  driver.post(edit memory, 77, 1, [readable(500, 2), writable(600, 2), writable(603, 9)])
+  var request = ring.accept(edit memory)
+  expect request.reader.next_chunk(memory) == "hi".bytes
+  request.say(edit memory, "hello")
+  expect memory.load_le32(small.taken_at()) == 1 and driver.collect(memory) is none
+  ring.complete(edit memory, request, status: 3)
+  expect driver.collect(memory) == Completion { tag: 77, status: 3, written: 5 }
+  expect driver.collect(memory) is none and memory[599..607].utf8() == ".he.llo."
+}
+
+test "requests complete in any order" {
+  var (memory, driver, ring) = start()
+  var held = List<Request>()
+  for tag in 0..3 {
+    driver.post(edit memory, u32(tag), 0, [writable(500 + 10 * u64(tag), 10)])
+    held.push(ring.accept(edit memory))
+    held[tag].say(edit memory, "x".repeat(tag))
+  }
+
+  expect ring.in_flight() == 3
+  for at in [1, 1, 0] { ring.complete(edit memory, held.remove(at)) }
+  held.drop_empty()
+  for tag in [1, 2, 0] {
+    expect driver.collect(memory) == Completion { tag: u32(tag), written: u64(tag) }
+  }
+}
+
+test "changing descriptors after acceptance has no effect" {
+  var (memory, driver, ring) = start()
+  table = indirect(edit memory, 400, [writable(510, 2)])
+  driver.post(edit memory, 9, 0, [writable(500, 2), table])
+  var request = ring.accept(edit memory)
+  memory.fill(0xff)
+  request.say(edit memory, "abcd")
+  ring.complete(edit memory, request)
+  expect memory[500..502].utf8() == "ab" and memory[510..512].utf8() == "cd"
+  expect memory[small.end()..].count(byte => byte != 0xff) == 4
+  expect driver.collect(memory) == Completion { tag: 9, written: 4 }
+}
+
+test "a bad chain is answered without touching its buffers, and the ring goes on" {
+  var (memory, driver, ring) = start()
+  driver.post(edit memory, 1, 0, [writable(500, 10), writable(999, 2)])
+  driver.post(edit memory, 2, 2, [writable(500, 10)])
+  expect ring.rejection(edit memory) == :outside_memory
+  expect driver.collect(memory) == Completion { tag: 1, fault: 5 }
+  expect memory[small.end()..].all(byte => byte == '.') and ring.in_flight() == 0
+  request = ring.accept(edit memory)
+  expect request.writer.remaining() == 10
+  ring.complete(edit memory, request)
+  expect driver.collect(memory) == Completion { tag: 2 }
+}
+
+test "a count of posts that overfills the ring or goes backward changes nothing" {
+  var (memory, driver, ring) = start()
+  driver.post(edit memory, 1, 0, [readable(500, 1)])
+  request = ring.accept(edit memory)
+  posted = each(u32(0), 5, 0xffff_ffff)
+  memory.store_le32(small.posted_at(), posted)
+  before = copy memory
+  expect ring.rejection(edit memory) fails BadPostCount { .. }
+  expect memory == before and ring.taken == 1
+  ring.complete(edit memory, request)
+  expect driver.collect(memory) == Completion { tag: 1 }
+}
+
+test "a ring has to be a power of two in size, and in memory" {
+  memory = List.filled(1000, u8(0))
+  expect Ring.new(memory, 712, 4, Limits { max_slots: 4 }) succeeds
+  expect Ring.new(memory, each(u64(713), 1001, 0xffff_ffff_ffff_ffff), 4) fails :outside_memory
+  expect Ring.new(memory, 0, each(u32(0), 3, 1 << 17)) fails :bad_slot_count
+  expect Ring.new(memory, 0, 8, Limits { max_slots: 4 }) fails :too_many_slots
+}
