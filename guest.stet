@@ -57,6 +57,11 @@ pub fn Guest.collect(edit self, memory: [u8]) -> Completion? {
   completion
 }
 
+// Asks to be notified once `count` completions are waiting to be collected.
+pub fn Guest.notify_after(self, edit memory: [u8], count: u32) {
+  memory.store_le32(@layout.threshold_at(), @collected +% count)
+}
+
 fn store_linked(edit memory: [u8], table_at: Int, first: u16, buffers: [Descriptor]) {
   for i, buffer in buffers {
     var linked = buffer

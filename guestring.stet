@@ -32,13 +32,15 @@ pub unique type Request { pub reader: Reader, pub writer: Writer }
 pub type Arrival = accepted(Request) | rejected(Fault)
 
 // The guest can overwrite the counters in its memory, so the host keeps its own, which don't wrap.
+// `announced` is what `completed` was at the last notification.
 pub unique type Ring {
   pub readonly layout: Layout,
   pub readonly limits: Limits,
   pub readonly taken: Int = 0,
   pub readonly completed: Int = 0,
+  pub readonly announced: Int = 0,
   copied: List<Descriptor> = [],
-} where 0 <= completed <= taken, taken - completed <= layout.slots
+} where 0 <= announced <= completed <= taken, taken - completed <= layout.slots
 
 pub type SetupError = bad_slot_count | too_many_slots | outside_memory
 
@@ -109,6 +111,19 @@ pub fn Ring.complete(edit self, edit memory: [u8], take request: Request, status
   Request { writer, .. } = take request
   @answer(edit memory, Completion { tag: writer.tag, status, written: u64(writer.written()) })
   _ = writer.finish()
+}
+
+// Says whether to interrupt the guest now: its threshold has been reached, and hadn't been at the
+// last notification. Call it after each batch of `next` and `complete` calls, since a rejection
+// counts too.
+pub fn Ring.take_notification(edit self, memory: [u8]) -> Bool {
+  require @layout.end() <= memory.size
+
+  // The threshold wraps, so it stands for whichever count is nearest to `completed`.
+  passed_by = i32.wrap(u32.wrap(@completed) -% memory.load_le32(@layout.threshold_at()))
+  is_due = 0 <= passed_by < @completed - @announced
+  if is_due { @announced = @completed }
+  is_due
 }
 
 inline fn Ring.load_chain(

@@ -107,3 +107,53 @@ test "a ring has to be a power of two in size, and in memory" {
   expect Ring.new(memory, 0, each(u32(0), 3, 1 << 17)) fails :bad_slot_count
   expect Ring.new(memory, 0, 8, Limits { max_slots: 4 }) fails :too_many_slots
 }
+
+// Posts and completes `count` requests.
+fn Ring.run(edit self, edit memory: [u8], edit driver: Guest, count: Size) {
+  for _ in 0..count {
+    driver.post(edit memory, 0, 0, [readable(500, 1)])
+    @complete(edit memory, @accept(edit memory))
+    expect driver.collect(memory) == Completion { tag: 0 }
+  }
+}
+
+test "one notification comes, when the threshold is reached" {
+  var (memory, driver, ring) = start()
+  driver.notify_after(edit memory, 3)
+  for completed in 1..=6 {
+    ring.run(edit memory, edit driver, 1)
+    expect ring.take_notification(memory) == (completed == 3)
+    expect not ring.take_notification(memory)
+  }
+}
+
+test "a batch that goes past the threshold is announced" {
+  var (memory, driver, ring) = start()
+  driver.notify_after(edit memory, 2)
+  ring.run(edit memory, edit driver, 9)
+  expect ring.take_notification(memory)
+}
+
+test "a threshold that's set late isn't lost" {
+  var (memory, driver, ring) = start()
+  ring.run(edit memory, edit driver, 2)
+  expect not ring.take_notification(memory)
+  memory.store_le32(small.threshold_at(), 1)
+  expect ring.take_notification(memory)
+}
+
+test "a rejection counts toward the threshold" {
+  var (memory, driver, ring) = start()
+  driver.notify_after(edit memory, 1)
+  driver.post_head(edit memory, 0, 99)
+  expect ring.rejection(edit memory) == :bad_link and ring.take_notification(memory)
+}
+
+test "a threshold that's ahead stays ahead, however long the guest has gone unnotified" {
+  var memory = List.filled(1000, u8(0))
+  var ring = Ring { layout: small, limits: Limits {}, taken: 5 << 32, completed: 5 << 32 }
+  memory.store_le32(small.threshold_at(), each(u32(1), 1 << 31))
+  expect not ring.take_notification(memory)
+  memory.store_le32(small.threshold_at(), each(u32(0), 0xffff_ffff, (1 << 31) + 1))
+  expect ring.take_notification(memory)
+}
