@@ -157,3 +157,8 @@ test "a threshold that's ahead stays ahead, however long the guest has gone unno
   memory.store_le32(small.threshold_at(), each(u32(0), 0xffff_ffff, (1 << 31) + 1))
   expect ring.take_notification(memory)
 }
+
+// Makes a ring that has already answered `count` posts, since no test could wait for 2^32 of them.
+pub fn ring_after(count: Size, layout: Layout, limits: Limits) -> Ring {
+  Ring { layout, limits, taken: count, completed: count, announced: count }
+}

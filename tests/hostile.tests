@@ -1,0 +1,189 @@
+// Runs the package and the plain host side by side, each on its own copy of a guest's memory. The
+// guest keeps rewriting its descriptors and counters, and the two must agree on every byte.
+
+import random { Rng }
+import ../guestring { Limits, Request, Ring, ring_after }
+import ../layout { Layout }
+import ./model { Chain, Host, put }
+
+const memory_size = 900
+const ring_at = 200
+
+// Indirect tables usually start at one of the eight descriptors that lie here.
+const tables_at = 40
+
+// What's left of an accepted request's streams, in the plain host.
+data Expected { tag: Int, chain: Chain, written: Int = 0 }
+
+unique type World {
+  rng: Rng,
+  ring: Ring,
+  memory: List<u8>,
+  requests: List<Request> = [],
+  host: Host,
+  expected_memory: List<u8>,
+  expected: List<Expected> = [],
+  // Which fault codes have come up, with 0 for acceptance.
+  outcomes: Set<Int> = Set(),
+}
+
+fn World.new(seed: Int) -> World {
+  var rng = random.new(seed)
+  slots = 1 << rng.below(4)
+  limits = Limits { max_buffers: rng.below(8), max_bytes: rng.below(100) }
+  count = [0, (1 << 31) - 5, (1 << 32) - 5][rng.below(3)]
+  var memory = rng.bytes(memory_size)
+  put(edit memory, ring_at, 4, count)
+  host = Host {
+    address: ring_at,
+    slots,
+    max_buffers: limits.max_buffers,
+    max_bytes: limits.max_bytes,
+    taken: count,
+    completed: count,
+    announced: count,
+  }
+
+  ring = ring_after(count, Layout { address: ring_at, slots }, limits)
+  World { rng, ring, memory, host, expected_memory: memory }
+}
+
+fn World.poke(edit self, at: Int, size: Int, value: i128) {
+  put(edit @memory, at, size, value)
+  put(edit @expected_memory, at, size, value)
+}
+
+// Returns `usual`, or now and then one of the others.
+fn World.mostly(edit self, usual: Int, others: [i128]) -> i128 {
+  if @rng.chance(0.93) { usual } else { others[@rng.below(others.size)] }
+}
+
+fn World.scribble_descriptor(edit self, at: Int, entries: Int) {
+  flags = @mostly([0, 1, 1, 2, 3, 3, 4][@rng.below(7)], [5, 6, 8, 0x8001])
+  (address, size) = if flags == 4 {
+    (tables_at + 16 * @rng.below(2), 16 * @rng.between(1, 6))
+  } else {
+    (if @rng.chance(0.7) { @rng.between(650, 890) } else { @rng.below(700) }, @rng.below(20))
+  }
+
+  @poke(at, 8, @mostly(address, [memory_size - size, memory_size - size + 1, (1 << 64) - 1]))
+  @poke(at + 8, 4, @mostly(size, [0, 17, 0xffff_fff0]))
+  @poke(at + 12, 2, flags)
+  @poke(at + 14, 2, @mostly(@rng.below(entries), [entries, 0xffff]))
+}
+
+fn World.scribble(edit self) {
+  slots = @host.slots
+  for i in 0..8 { @scribble_descriptor(tables_at + 16 * i, 3) }
+  for i in 0..slots {
+    @scribble_descriptor(ring_at + 128 + 16 * i, slots)
+    post_at = ring_at + 128 + 16 * slots + 8 * i
+    @poke(post_at, 4, @rng.below(1 << 32))
+    @poke(post_at + 4, 4, @mostly(@rng.below(slots), [slots, 0x1_0000]))
+  }
+
+  @poke(ring_at, 4, @mostly(@host.taken + @rng.below(slots + 1), [0, 1 << 31]))
+  @poke(ring_at + 4, 4, max(@host.completed + @rng.between(-3, 4), 0))
+  @poke(ring_at + 64, 8, @rng.next())
+}
+
+fn World.next(edit self) {
+  waiting = @host.waiting(@expected_memory)
+  is_overfull = waiting + @expected.size > @host.slots
+  arrival = @ring.next(edit @memory) catch _ {
+    expect is_overfull
+    return
+  } else {
+    expect waiting == 0
+    return
+  }
+
+  expect waiting > 0 and not is_overfull
+  var code = 0
+  match take arrival {
+    :accepted(request) => @requests.push(request)
+    :rejected(fault) => code = fault.code
+  }
+
+  @outcomes.add(code)
+  (tag, head) = @host.take_post(@expected_memory)
+  {
+    @expected.push(Expected { tag, chain: @host.walk(@expected_memory, head) })
+    expect code == 0
+  } catch rejected {
+    expect code == rejected.code
+    @host.answer(edit @expected_memory, tag, code, 0, 0)
+  }
+
+  @host.publish_taken(edit @expected_memory)
+}
+
+fn World.read(edit self, which: Int, count: Size) {
+  edit reader = @requests[which].reader
+  edit addresses = @expected[which].chain.readable
+  expect reader.remaining() == addresses.size
+  var out = List.filled(count, u8(0))
+  reader.read(@memory, edit out) catch _ {
+    expect count > addresses.size
+    return
+  }
+
+  expect out == addresses[..count].map(at => @expected_memory[at])
+  addresses.remove_range(0, count)
+}
+
+fn World.write(edit self, which: Int, count: Size) {
+  edit writer = @requests[which].writer
+  edit expected = @expected[which]
+  expect writer.remaining() == expected.chain.writable.size
+  bytes = @rng.bytes(count)
+  writer.write(edit @memory, bytes) catch _ {
+    expect count > expected.chain.writable.size
+    return
+  }
+
+  for byte in bytes { @expected_memory[expected.chain.writable.remove(0)] = byte }
+  expected.written += count
+}
+
+fn World.complete(edit self, which: Int) {
+  status = u16(@rng.below(1 << 16))
+  @ring.complete(edit @memory, @requests.remove(which), status)
+  expected = @expected.remove(which)
+  @host.answer(edit @expected_memory, expected.tag, 0, status, expected.written)
+}
+
+fn World.step(edit self) {
+  held = @requests.size
+  match @rng.below(12) {
+    0 | 1 => @scribble()
+    2 => expect @ring.take_notification(@memory) == @host.take_notification(@expected_memory)
+    3 if held > 0 => @complete(@rng.below(held))
+    4 | 5 if held > 0 => @read(@rng.below(held), @rng.below(16))
+    6 | 7 | 8 if held > 0 => @write(@rng.below(held), @rng.below(16))
+    else => @next()
+  }
+}
+
+// Returns the outcomes that the run's posts had.
+fn run(seed: Int) -> Set<Int> {
+  var world = World.new(seed)
+  for _ in 0..300 {
+    world.step()
+    expect world.memory == world.expected_memory and world.ring.in_flight() == world.expected.size
+  }
+
+  while world.requests.size > 0 { world.complete(0) }
+  expect world.memory == world.expected_memory
+  World { requests, outcomes, .. } = take world
+  requests.drop_empty()
+  outcomes
+}
+
+test "the package agrees with the plain host, whatever the guest does" (seed: Int) { _ = run(seed) }
+
+test "those runs reach acceptance and every fault" {
+  var outcomes = Set<Int>()
+  for seed in 0..40 { outcomes.add_all(run(seed)) }
+  expect outcomes == Set.of([0, 1, 2, 3, 4, 5, 6, 7, 8])
+}
