@@ -13,7 +13,7 @@ must only panic explicitly
 import ./chain
 import ./layout { Completion, Descriptor, Layout, Post, SlotCount }
 import ./reader
-import ./stream { Stream }
+import ./stream { Piece, Stream }
 import ./writer
 
 pub type Fault = chain.Fault
@@ -22,7 +22,8 @@ pub type Writer = writer.Writer
 pub type TooShort = stream.TooShort
 
 // What one guest may ask of the host. `max_buffers` and `max_bytes` are for each chain, and count
-// both directions together. Each request in flight holds 16 bytes for each of its buffers.
+// both directions together. A ring may come to hold 32 * max_slots * max_buffers bytes of copies,
+// with `max_buffers` rounded up to a power of two.
 pub data Limits { max_slots: Size = 1024, max_buffers: Size = 1024, max_bytes: Size = 1 << 24 }
 
 // A chain that was accepted. It can't be copied or dropped, and only `Ring.complete` uses it up.
@@ -39,7 +40,10 @@ pub unique type Ring {
   pub readonly taken: Int = 0,
   pub readonly completed: Int = 0,
   pub readonly announced: Int = 0,
+
+  // These only keep their room, so that a ring that has warmed up doesn't allocate.
   copied: List<Descriptor> = [],
+  spare: List<List<Piece>> = [],
 } where 0 <= announced <= completed <= taken, taken - completed <= layout.slots
 
 pub type SetupError = bad_slot_count | too_many_slots | outside_memory
@@ -88,8 +92,9 @@ pub fn Ring.next(edit self, edit memory: [u8]) -> Arrival? fails BadPostCount {
   if waiting > @layout.slots - @in_flight() { fail BadPostCount { posted } }
 
   post = Post.load(memory, @layout.post_at(u32.wrap(@taken)))
-  var readable = Stream.new(), writable = Stream.new()
+  var readable = @new_stream(), writable = @new_stream()
   @load_chain(memory, post.head, edit readable, edit writable) catch fault {
+    @recycle(readable, writable)
     @mark_taken(edit memory)
     @answer(edit memory, Completion { tag: post.tag, fault: fault.code })
     return :rejected(fault)
@@ -108,9 +113,9 @@ pub fn Ring.complete(edit self, edit memory: [u8], take request: Request, status
   require @layout.end() <= memory.size
   require request.writer.ring_address == @layout.address, @in_flight() > 0
 
-  Request { writer, .. } = take request
+  Request { reader, writer } = take request
   @answer(edit memory, Completion { tag: writer.tag, status, written: u64(writer.written()) })
-  _ = writer.finish()
+  @recycle(reader.stream, writer.finish())
 }
 
 // Says whether to interrupt the guest now: its threshold has been reached, and hadn't been at the
@@ -124,6 +129,13 @@ pub fn Ring.take_notification(edit self, memory: [u8]) -> Bool {
   is_due = 0 <= passed_by < @completed - @announced
   if is_due { @announced = @completed }
   is_due
+}
+
+inline fn Ring.new_stream(edit self) -> Stream { Stream.new(@spare.pop() else []) }
+
+inline fn Ring.recycle(edit self, take readable: Stream, take writable: Stream) {
+  @spare.push(writable.into_pieces())
+  @spare.push(readable.into_pieces())
 }
 
 inline fn Ring.load_chain(

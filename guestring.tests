@@ -117,6 +117,16 @@ fn Ring.run(edit self, edit memory: [u8], edit driver: Guest, count: Size) {
   }
 }
 
+test "accepted and rejected posts reuse the same two lists" {
+  var (memory, driver, ring) = start()
+  for _ in 0..10 {
+    ring.run(edit memory, edit driver, 1)
+    driver.post_head(edit memory, 0, 99)
+    expect ring.rejection(edit memory) == :bad_link and driver.collect(memory) is not none
+    expect ring.spare.size == 2
+  }
+}
+
 test "one notification comes, when the threshold is reached" {
   var (memory, driver, ring) = start()
   driver.notify_after(edit memory, 3)

@@ -15,7 +15,13 @@ pub type Stream {
   pub readonly position: Size = 0,
 } where position <= size
 
-pub fn Stream.new() -> Stream { Stream {} }
+// Makes an empty stream, which reuses the room in `spare`.
+pub inline fn Stream.new(take spare: List<Piece> = []) -> Stream {
+  spare.clear()
+  Stream { pieces: spare }
+}
+
+pub inline fn Stream.into_pieces(take self) -> List<Piece> { @pieces }
 
 pub fn Stream.remaining(self) -> Size { @size - @position }
 
