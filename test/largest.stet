@@ -1,0 +1,90 @@
+// Runs the largest ring and the longest chains that the layout allows.
+
+import guestring { Arrival, Limits, Request, Ring }
+import guestring/guest { Guest, indirect, writable }
+import guestring/layout { Completion, Descriptor, Layout }
+
+const slots = 1 << 16
+const shape = Layout { address: 0, slots }
+const limits = Limits { max_slots: slots, max_buffers: 1 << 20, max_bytes: 1 << 40 }
+const table_at = 3 << 20
+const buffers_at = 4 << 20
+
+fn verify(holds: Bool, what: Str) {
+  if not holds { panic("not so: {what}") }
+}
+
+fn start() -> (List<u8>, Guest, Ring) {
+  var memory = List.filled(5 << 20, u8(0))
+  driver = Guest.new(edit memory, shape)
+  ring = Ring.new(memory, 0, slots, limits)
+  (memory, driver, ring)
+}
+
+fn next(edit ring: Ring, edit memory: [u8]) -> Arrival {
+  ring.next(edit memory) catch e { panic("{e}") } else panic("nothing was posted")
+}
+
+fn accept(edit ring: Ring, edit memory: [u8]) -> Request {
+  match next(edit ring, edit memory) {
+    :accepted(request) => request
+    :rejected(fault) => panic("{fault}")
+  }
+}
+
+// Every slot is in flight at once, and they complete in reverse.
+fn fullest_ring() {
+  var (memory, driver, ring) = start()
+  for i in 0..slots {
+    driver.post(edit memory, u32(i), u16(i), [writable(u64(buffers_at + 4 * i), 4)])
+  }
+
+  driver.notify_after(edit memory, slots)
+  var held = List<Request>()
+  for _ in 0..slots { held.push(accept(edit ring, edit memory)) }
+  while held.pop() is some(popped) {
+    var request = popped
+    request.writer.write(edit memory, request.writer.tag.le_bytes()) catch e { panic("{e}") }
+    ring.complete(edit memory, request)
+    verify(ring.take_notification(memory) == held.is_empty(), "only the last one notifies")
+  }
+
+  held.drop_empty()
+  for i in reverse 0..slots {
+    verify(driver.collect(memory) == Completion { tag: u32(i), written: 4 }, "each is answered")
+    verify(memory.load_le32(buffers_at + 4 * i) == i, "each buffer has its own answer")
+  }
+}
+
+// The chain fills both tables. Its buffers all name the same bytes, so its count passes 32 bits.
+fn longest_chain() {
+  var (memory, driver, ring) = start()
+  buffer = writable(buffers_at, 1 << 16)
+  table = indirect(edit memory, table_at, List.filled(slots, buffer))
+  driver.post(edit memory, 1, 0, List.filled(slots - 1, buffer) + [table])
+  var request = accept(edit ring, edit memory)
+  total = (2 * slots - 1) << 16
+  request.writer.write_in_place(edit memory, total, (_, edit chunk) => chunk.fill(7)) catch e {
+    panic("{e}")
+  }
+
+  ring.complete(edit memory, request)
+  verify(driver.collect(memory) == Completion { tag: 1, written: u64(total) }, "the count is exact")
+}
+
+// The loop passes through every descriptor before it closes.
+fn longest_loop() {
+  var (memory, driver, ring) = start()
+  closing = Descriptor { address: 0, size: 0, flags: layout.more, next: 0xfffe }
+  driver.post(edit memory, 1, 0, List.filled(slots, closing))
+  match next(edit ring, edit memory) {
+    :accepted(_request) => panic("a loop was accepted")
+    :rejected(fault) => verify(fault == :loops, "it's rejected as a loop")
+  }
+}
+
+fn main() {
+  fullest_ring()
+  longest_chain()
+  longest_loop()
+}
