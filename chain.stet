@@ -92,6 +92,8 @@ pub fn check_chain(
   edit readable: Stream,
   edit writable: Stream,
 ) fails Fault {
+  require readable.memory_size == memory_size, writable.memory_size == memory_size
+
   for descriptor in chain {
     if descriptor.flags & ~(layout.more | layout.writable) != 0 { fail :bad_flags }
     piece = piece_of(descriptor, memory_size)

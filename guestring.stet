@@ -85,6 +85,7 @@ pub fn Ring.in_flight(self) -> Size { @taken - @completed }
 // Takes the oldest post, or returns none if there isn't one. A failure changes nothing.
 pub fn Ring.next(edit self, edit memory: [u8]) -> Arrival? fails BadPostCount {
   require @layout.end() <= memory.size
+  claim terminates
 
   posted = memory.load_le32(@layout.posted_at())
   waiting = posted -% u32.wrap(@taken)
@@ -92,7 +93,7 @@ pub fn Ring.next(edit self, edit memory: [u8]) -> Arrival? fails BadPostCount {
   if waiting > @layout.slots - @in_flight() { fail BadPostCount { posted } }
 
   post = Post.load(memory, @layout.post_at(u32.wrap(@taken)))
-  var readable = @new_stream(), writable = @new_stream()
+  var readable = @new_stream(memory.size), writable = @new_stream(memory.size)
   @load_chain(memory, post.head, edit readable, edit writable) catch fault {
     @recycle(readable, writable)
     @mark_taken(edit memory)
@@ -131,7 +132,9 @@ pub fn Ring.take_notification(edit self, memory: [u8]) -> Bool {
   is_due
 }
 
-inline fn Ring.new_stream(edit self) -> Stream { Stream.new(@spare.pop() else []) }
+inline fn Ring.new_stream(edit self, memory_size: Size) -> Stream {
+  Stream.new(memory_size, @spare.pop() else [])
+}
 
 inline fn Ring.recycle(edit self, take readable: Stream, take writable: Stream) {
   @spare.push(writable.into_pieces())

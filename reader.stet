@@ -17,7 +17,7 @@ pub fn Reader.remaining(self) -> Size { @stream.remaining() }
 // none at the end of the stream.
 pub inline fn Reader.next_chunk(edit self, memory: [u8], limit: Size = 1 << 32) -> [u8]? {
   from memory
-  require limit > 0
+  require @stream.memory_size <= memory.size, limit > 0
 
   if @remaining() == 0 { return none }
   piece = @stream.advance(limit)
@@ -26,6 +26,9 @@ pub inline fn Reader.next_chunk(edit self, memory: [u8], limit: Size = 1 << 32) 
 
 // Fills all of `out` with the next bytes.
 pub inline fn Reader.read(edit self, memory: [u8], edit out: [u8]) fails TooShort {
+  require @stream.memory_size <= memory.size
+  claim terminates
+
   @stream.need(out.size)
   var done = 0
   while done < out.size {
@@ -36,30 +39,40 @@ pub inline fn Reader.read(edit self, memory: [u8], edit out: [u8]) fails TooShor
 }
 
 pub fn Reader.skip(edit self, count: Size) fails TooShort {
+  claim terminates
+
   @stream.need(count)
   var left = count
   while left > 0 { left -= @stream.advance(left).size }
 }
 
 pub inline fn Reader.byte(edit self, memory: [u8]) -> u8 fails TooShort {
+  require @stream.memory_size <= memory.size
+
   var bytes = [u8(0); 1]
   @read(memory, edit bytes)
   bytes[0]
 }
 
 pub inline fn Reader.le16(edit self, memory: [u8]) -> u16 fails TooShort {
+  require @stream.memory_size <= memory.size
+
   var bytes = [u8(0); 2]
   @read(memory, edit bytes)
   bytes.load_le16(0)
 }
 
 pub inline fn Reader.le32(edit self, memory: [u8]) -> u32 fails TooShort {
+  require @stream.memory_size <= memory.size
+
   var bytes = [u8(0); 4]
   @read(memory, edit bytes)
   bytes.load_le32(0)
 }
 
 pub inline fn Reader.le64(edit self, memory: [u8]) -> u64 fails TooShort {
+  require @stream.memory_size <= memory.size
+
   var bytes = [u8(0); 8]
   @read(memory, edit bytes)
   bytes.load_le64(0)

@@ -9,16 +9,25 @@ pub data Piece { address: Size, size: u32 }
 // on as soon as a piece is used up, so there's always a byte there unless the stream has ended.
 pub type Stream {
   pub readonly pieces: List<Piece> = [],
+  pub readonly memory_size: Size,
   index: Size = 0,
   offset: u32 = 0,
   pub readonly size: Size = 0,
   pub readonly position: Size = 0,
 } where position <= size
+  claim every piece in @pieces {
+    piece.size > 0 and piece.address + piece.size <= @memory_size
+  }
+  claim @size == total_size(@pieces)
+  claim @index <= @pieces.size and @position == total_size(@pieces[..@index]) + @offset
+  claim if @index < @pieces.size { @offset < @pieces[@index].size } else { @offset == 0 }
 
-// Makes an empty stream, which reuses the room in `spare`.
-pub inline fn Stream.new(take spare: List<Piece> = []) -> Stream {
+spec fn total_size(pieces: [Piece]) -> Int { pieces.sum(piece => piece.size) }
+
+// Makes an empty stream over a memory of this size, which reuses the room in `spare`.
+pub inline fn Stream.new(memory_size: Size, take spare: List<Piece> = []) -> Stream {
   spare.clear()
-  Stream { pieces: spare }
+  Stream { pieces: spare, memory_size }
 }
 
 pub inline fn Stream.into_pieces(take self) -> List<Piece> { @pieces }
@@ -26,6 +35,9 @@ pub inline fn Stream.into_pieces(take self) -> List<Piece> { @pieces }
 pub fn Stream.remaining(self) -> Size { @size - @position }
 
 pub inline fn Stream.push(edit self, piece: Piece) {
+  require @size + piece.size <= 1 << 56
+  proved require piece.address + piece.size <= @memory_size
+
   if piece.size == 0 { return }
   @pieces.push(piece)
   @size += piece.size
@@ -41,6 +53,10 @@ pub inline fn Stream.contiguous(self) -> u32 {
 // Moves past as many of the next `limit` bytes as lie in one piece, and returns where they are.
 pub inline fn Stream.advance(edit self, limit: Size) -> Piece {
   require @position < @size
+  claim result.address + result.size <= @memory_size
+  claim result.size <= limit and (result.size > 0 or limit == 0)
+  claim @position == old @position + result.size
+  claim @pieces == old @pieces and @size == old @size and @memory_size == old @memory_size
 
   left = @contiguous()
   taken = Piece { address: @pieces[@index].address + @offset, size: u32(min(Int(left), limit)) }

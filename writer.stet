@@ -36,6 +36,8 @@ pub inline fn Writer.write_in_place<E>(
   count: Size,
   fill: fn(Size, edit [u8]) fails E,
 ) fails TooShort | E {
+  require @stream.memory_size <= memory.size
+
   @stream.need(count)
   var done = 0
   while done < count {
@@ -46,6 +48,9 @@ pub inline fn Writer.write_in_place<E>(
 }
 
 pub inline fn Writer.write(edit self, edit memory: [u8], bytes: [u8]) fails TooShort {
+  require @stream.memory_size <= memory.size
+  claim terminates
+
   @write_in_place(edit memory, bytes.size, (at, edit chunk) => {
     chunk.copy_from(bytes[at..at + chunk.size])
   })
@@ -55,6 +60,9 @@ pub inline fn Writer.write(edit self, edit memory: [u8], bytes: [u8]) fails TooS
 // a later chunk may read what an earlier one wrote.
 pub fn Writer.copy_from(edit self, edit memory: [u8], edit reader: Reader, count: Size)
     fails TooShort {
+  require @stream.memory_size <= memory.size, reader.stream.memory_size <= memory.size
+  claim terminates
+
   reader.stream.need(count)
   @stream.need(count)
   var left = count
