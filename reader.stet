@@ -5,7 +5,7 @@
 
 must only panic explicitly
 
-import ./stream { Stream, TooShort }
+import ./stream { Stream, TooShort, address_of }
 
 pub type Reader { internal stream: Stream }
 
@@ -28,10 +28,23 @@ pub inline fn Reader.next_chunk(edit self, memory: [u8], limit: Size = 1 << 32) 
 pub inline fn Reader.read(edit self, memory: [u8], edit out: [u8]) fails TooShort {
   require @stream.memory_size <= memory.size
   claim terminates
+  claim fails == (out.size > (old self).remaining())
+  claim @remaining() == (old self).remaining() - if succeeds { out.size } else { 0 }
+  claim if succeeds {
+    every i in 0..out.size {
+      out[i] == memory[address_of(@stream.pieces, old @stream.position + i)]
+    }
+  }
 
   @stream.need(out.size)
   var done = 0
   while done < out.size {
+    invariant @stream.position == old @stream.position + done
+    invariant every i in 0..done {
+      out[i] == memory[address_of(@stream.pieces, old @stream.position + i)]
+    }
+
+    proof stream.next_bytes_are_contiguous(@stream)
     piece = @stream.advance(out.size - done)
     out[done..done + piece.size].copy_from(memory[piece.address..piece.end()])
     done += piece.size

@@ -2,6 +2,8 @@
 
 must only panic explicitly
 
+part proofs/stream
+
 // A stretch of guest memory.
 pub data Piece { address: Size, size: u32 }
 
@@ -23,6 +25,13 @@ pub type Stream {
   claim if @index < @pieces.size { @offset < @pieces[@index].size } else { @offset == 0 }
 
 spec fn total_size(pieces: [Piece]) -> Int { pieces.sum(piece => piece.size) }
+
+// The address of byte number `n` of the pieces, when they're laid end to end.
+pub spec fn address_of(pieces: [Piece], n: Int) -> Int {
+  last = pieces.last() else return -1
+  before = pieces[..pieces.size - 1]
+  if n < total_size(before) { address_of(before, n) } else { last.address + n - total_size(before) }
+}
 
 // Makes an empty stream over a memory of this size, which reuses the room in `spare`.
 pub inline fn Stream.new(memory_size: Size, take spare: List<Piece> = []) -> Stream {
@@ -50,6 +59,8 @@ pub inline fn Stream.contiguous(self) -> u32 {
   @pieces[@index].size - @offset
 }
 
+pub spec fn Stream.next_address(self) -> Int { (@pieces.get(@index)?.address else 0) + @offset }
+
 // Moves past as many of the next `limit` bytes as lie in one piece, and returns where they are.
 pub inline fn Stream.advance(edit self, limit: Size) -> Piece {
   require @position < @size
@@ -57,6 +68,7 @@ pub inline fn Stream.advance(edit self, limit: Size) -> Piece {
   claim result.size <= limit and (result.size > 0 or limit == 0)
   claim @position == old @position + result.size
   claim @pieces == old @pieces and @size == old @size and @memory_size == old @memory_size
+  claim result.address == (old self).next_address() and result.size <= (old self).contiguous()
 
   left = @contiguous()
   taken = Piece { address: @pieces[@index].address + @offset, size: u32(min(Int(left), limit)) }

@@ -5,8 +5,10 @@
 
 must only panic explicitly
 
+part proofs/writer
+
 import ./reader { Reader }
-import ./stream { Stream, TooShort }
+import ./stream { Piece, Stream, TooShort, address_of }
 
 // The guest's tag is kept with the count, so that neither can be swapped for another request's. A
 // Writer can't be copied or dropped, which is why its request completes exactly once.
@@ -28,6 +30,18 @@ internal fn Writer.finish(take self) -> Stream {
 pub fn Writer.written(self) -> Size { @stream.position }
 pub fn Writer.remaining(self) -> Size { @stream.remaining() }
 
+// Whether each byte that differs between two memories is one that was written since `start`.
+spec fn Writer.accounts_for(self, before: [u8], after: [u8], start: Int) -> Bool {
+  before.size == after.size and every at in 0..after.size {
+    after[at] == before[at] or is_among(@stream.pieces, start, @stream.position, at)
+  }
+}
+
+// Whether one of the stream's bytes from `start` to `end` lies at this address.
+spec fn is_among(pieces: [Piece], start: Int, end: Int, at: Int) -> Bool {
+  any n in start..end { address_of(pieces, n) == at }
+}
+
 // Lends `fill` the next `count` bytes of the guest's buffers, a chunk at a time, along with each
 // chunk's offset in those bytes. A chunk counts as written once it's lent, even if `fill` fails.
 pub inline fn Writer.write_in_place<E>(
@@ -37,11 +51,24 @@ pub inline fn Writer.write_in_place<E>(
   fill: fn(Size, edit [u8]) fails E,
 ) fails TooShort | E {
   require @stream.memory_size <= memory.size
+  claim if succeeds { @written() == (old self).written() + count }
+  claim @accounts_for(old memory, memory, (old self).written())
 
   @stream.need(count)
   var done = 0
   while done < count {
+    invariant @written() == (old self).written() + done
+    invariant @accounts_for(old memory, memory, (old self).written())
+
+    proof stream.next_bytes_are_contiguous(@stream)
     piece = @stream.advance(count - done)
+    proof piece_is_accounted_for(@stream.pieces, piece, (old self).written(), @written())
+
+    // A generic function's guards can't rely on claims. `write` proves that this never panics.
+    if piece.end() > memory.size {
+      panic("a piece is in the memory that it was checked against")
+    }
+
     fill(done, edit memory[piece.address..piece.end()])
     done += piece.size
   }
@@ -49,7 +76,11 @@ pub inline fn Writer.write_in_place<E>(
 
 pub inline fn Writer.write(edit self, edit memory: [u8], bytes: [u8]) fails TooShort {
   require @stream.memory_size <= memory.size
+  claim never panics
   claim terminates
+  claim fails == (bytes.size > (old self).remaining())
+  claim @written() == (old self).written() + if succeeds { bytes.size } else { 0 }
+  claim @accounts_for(old memory, memory, (old self).written())
 
   @write_in_place(edit memory, bytes.size, (at, edit chunk) => {
     chunk.copy_from(bytes[at..at + chunk.size])
@@ -62,13 +93,21 @@ pub fn Writer.copy_from(edit self, edit memory: [u8], edit reader: Reader, count
     fails TooShort {
   require @stream.memory_size <= memory.size, reader.stream.memory_size <= memory.size
   claim terminates
+  claim fails == (count > min((old self).remaining(), (old reader).remaining()))
+  claim @written() == (old self).written() + if succeeds { count } else { 0 }
+  claim @accounts_for(old memory, memory, (old self).written())
 
   reader.stream.need(count)
   @stream.need(count)
   var left = count
   while left > 0 {
+    invariant @written() == (old self).written() + count - left
+    invariant @accounts_for(old memory, memory, (old self).written())
+
     from = reader.stream.advance(min(left, @stream.contiguous()))
+    proof stream.next_bytes_are_contiguous(@stream)
     to = @stream.advance(from.size)
+    proof piece_is_accounted_for(@stream.pieces, to, (old self).written(), @written())
     memory.copy_items(from.address, to.address, to.size)
     left -= to.size
   }

@@ -1,0 +1,20 @@
+part of stream
+
+// What is left of the current piece holds the stream's next bytes.
+pub proof fn next_bytes_are_contiguous(stream: Stream) {
+  require stream.position < stream.size
+  claim every n in stream.position..stream.position + stream.contiguous() {
+    address_of(stream.pieces, n) == stream.next_address() + n - stream.position
+  }
+
+  addresses_in_piece(stream.pieces, stream.index)
+}
+
+proof fn addresses_in_piece(pieces: [Piece], index: Int) {
+  require 0 <= index < pieces.size
+  claim every n in total_size(pieces[..index])..total_size(pieces[..index + 1]) {
+    address_of(pieces, n) == pieces[index].address + n - total_size(pieces[..index])
+  }
+
+  if index < pieces.size - 1 { addresses_in_piece(pieces[..pieces.size - 1], index) }
+}
