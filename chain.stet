@@ -50,12 +50,19 @@ pub fn copy_chain(
 // Appends the descriptors that are linked from `first` in one table.
 inline fn copy_links(table: [u8], first: u32, max_buffers: Size, edit chain: List<Descriptor>)
     fails Fault {
+  spec steps = min(table.size / 16, max_buffers - old chain.size)
+
+  claim succeeds == ends_within(table, first, steps)
+  claim if succeeds { old chain.size < chain.size <= max_buffers }
+
   entries = table.size / descriptor_size
   start = chain.size
   var index = first
 
   // A chain with more descriptors than its table has must have used one twice.
-  for _ in 0..min(entries, max_buffers - start) {
+  for step in 0..min(entries, max_buffers - start) {
+    invariant ends_within(table, first, steps) == ends_within(table, index, steps - step)
+
     if index >= entries { fail :bad_link }
     descriptor = Descriptor.load(table, Int(index) * descriptor_size)
     chain.push(descriptor)
@@ -66,6 +73,14 @@ inline fn copy_links(table: [u8], first: u32, max_buffers: Size, edit chain: Lis
   // The chain is rejected, and the copied links say why, so good chains pay nothing to find loops.
   if index >= entries { fail :bad_link }
   fail if leads_back(first, chain[start..]) { Fault.loops } else { Fault.too_many_buffers }
+}
+
+// Whether the links from `index` stay in the table, and end after at most `steps` descriptors. A
+// loop never does.
+spec fn ends_within(table: [u8], index: Int, steps: Int) -> Bool {
+  if steps <= 0 or index < 0 or 16 * index + 16 > table.size { return false }
+  table.load_le16(16 * index + 12) % 2 == 0
+    or ends_within(table, table.load_le16(16 * index + 14), steps - 1)
 }
 
 // Whether the last of these linked descriptors links to one of them.
@@ -93,8 +108,18 @@ pub fn check_chain(
   edit writable: Stream,
 ) fails Fault {
   require readable.memory_size == memory_size, writable.memory_size == memory_size
+  require readable.size == 0, writable.size == 0
+  claim succeeds
+    == (chain.all(each => is_good(each, memory_size, ring))
+      and chain.sum(each => each.size) <= max_bytes)
+  claim if succeeds {
+    readable.size + writable.size == chain.sum(each => each.size)
+  }
 
-  for descriptor in chain {
+  for at, descriptor in chain {
+    invariant readable.size + writable.size == chain[..at].sum(each => each.size) <= max_bytes
+    invariant chain[..at].all(each => is_good(each, memory_size, ring))
+
     if descriptor.flags & ~(layout.more | layout.writable) != 0 { fail :bad_flags }
     piece = piece_of(descriptor, memory_size)
     if readable.size + writable.size + piece.size > max_bytes { fail :too_many_bytes }
@@ -106,4 +131,13 @@ pub fn check_chain(
       readable.push(piece)
     }
   }
+}
+
+// Whether a buffer has only the two lowest flags, lies in memory, and can't write to the ring.
+spec fn is_good(buffer: Descriptor, memory_size: Int, ring: Layout) -> Bool {
+  end = buffer.address + buffer.size
+  misses_ring = buffer.size == 0
+    or end <= ring.address
+    or buffer.address >= ring.address + 128 + 40 * ring.slots
+  buffer.flags < 4 and end <= memory_size and (buffer.flags < 2 or misses_ring)
 }

@@ -86,6 +86,24 @@ pub fn Ring.in_flight(self) -> Size { @taken - @completed }
 pub fn Ring.next(edit self, edit memory: [u8]) -> Arrival? fails BadPostCount {
   require @layout.end() <= memory.size
   claim terminates
+  claim @layout == old @layout and only_ring_changed(old memory, memory, @layout)
+  claim if succeeds and result is some(arrival) {
+    @taken == old @taken + 1 and match arrival {
+      :accepted(request) => @completed == old @completed
+        and request.writer.written() == 0
+        and request.reader.remaining() + request.writer.remaining() <= @limits.max_bytes
+      :rejected(fault) => @has_answered(memory, old @completed, Completion {
+        tag: (old self).next_tag(old memory),
+        fault: fault.code,
+      })
+    }
+  } else {
+    memory == old memory and @taken == old @taken and @completed == old @completed
+  }
+
+  claim if succeeds and result is some(:accepted(request)) {
+    request.writer.tag == (old self).next_tag(old memory)
+  }
 
   posted = memory.load_le32(@layout.posted_at())
   waiting = posted -% u32.wrap(@taken)
@@ -93,6 +111,7 @@ pub fn Ring.next(edit self, edit memory: [u8]) -> Arrival? fails BadPostCount {
   if waiting > @layout.slots - @in_flight() { fail BadPostCount { posted } }
 
   post = Post.load(memory, @layout.post_at(u32.wrap(@taken)))
+  prove post.tag == @next_tag(memory)
   var readable = @new_stream(memory.size), writable = @new_stream(memory.size)
   @load_chain(memory, post.head, edit readable, edit writable) catch fault {
     @recycle(readable, writable)
@@ -113,6 +132,12 @@ pub fn Ring.next(edit self, edit memory: [u8]) -> Arrival? fails BadPostCount {
 pub fn Ring.complete(edit self, edit memory: [u8], take request: Request, status: u16 = 0) {
   require @layout.end() <= memory.size
   require request.writer.ring_address == @layout.address, @in_flight() > 0
+  claim only_ring_changed(old memory, memory, @layout) and @taken == old @taken
+  claim @has_answered(memory, old @completed, Completion {
+    tag: old request.writer.tag,
+    status,
+    written: u64((old request).writer.written()),
+  })
 
   Request { reader, writer } = take request
   @answer(edit memory, Completion { tag: writer.tag, status, written: u64(writer.written()) })
@@ -124,6 +149,13 @@ pub fn Ring.complete(edit self, edit memory: [u8], take request: Request, status
 // counts too.
 pub fn Ring.take_notification(edit self, memory: [u8]) -> Bool {
   require @layout.end() <= memory.size
+
+  // The latest count, up to `completed`, that has the threshold's 32 bits.
+  spec reached =
+    old @completed - (old @completed - memory.load_le32(old @layout.address + 4)).floor_mod(1 << 32)
+
+  claim result == (old @announced < reached and @completed - reached < 1 << 31)
+  claim @announced == if result { @completed } else { old @announced }
 
   // The threshold wraps, so it stands for whichever count is nearest to `completed`.
   passed_by = i32.wrap(u32.wrap(@completed) -% memory.load_le32(@layout.threshold_at()))
@@ -161,4 +193,26 @@ inline fn Ring.answer(edit self, edit memory: [u8], completion: Completion) {
   completion.store(edit memory, @layout.completion_at(u32.wrap(@completed)))
   @completed += 1
   memory.store_le32(@layout.completed_at(), u32.wrap(@completed))
+}
+
+// The claims above are written in these terms, which take their offsets from README.md.
+
+spec fn only_ring_changed(before: [u8], after: [u8], ring: Layout) -> Bool {
+  before.size == after.size and every at in 0..after.size {
+    after[at] == before[at] or ring.address <= at < ring.address + 128 + 40 * ring.slots
+  }
+}
+
+spec fn Ring.next_tag(self, memory: [u8]) -> u32 {
+  memory.load_le32(
+    @layout.address + 128 + 16 * @layout.slots + 8 * (u32.wrap(@taken) % @layout.slots)
+  )
+}
+
+// Whether completion `number` is the last one, and the guest can see it.
+spec fn Ring.has_answered(self, memory: [u8], number: Int, answer: Completion) -> Bool {
+  at = @layout.address + 128 + 24 * @layout.slots + 16 * (u32.wrap(number) % @layout.slots)
+  @completed == number + 1
+    and memory.load_le32(@layout.address + 68) == @completed % (1 << 32)
+    and Completion.load(memory, at) == answer
 }
