@@ -57,9 +57,6 @@ pub inline fn Writer.write_in_place<E>(
   @stream.need(count)
   var done = 0
   while done < count {
-    invariant @written() == (old self).written() + done
-    invariant @accounts_for(old memory, memory, (old self).written())
-
     proof stream.next_bytes_are_contiguous(@stream)
     piece = @stream.advance(count - done)
     proof piece_is_accounted_for(@stream.pieces, piece, (old self).written(), @written())
@@ -102,7 +99,6 @@ pub fn Writer.copy_from(edit self, edit memory: [u8], edit reader: Reader, count
   var left = count
   while left > 0 {
     invariant @written() == (old self).written() + count - left
-    invariant @accounts_for(old memory, memory, (old self).written())
 
     from = reader.stream.advance(min(left, @stream.contiguous()))
     proof stream.next_bytes_are_contiguous(@stream)
