@@ -14,12 +14,12 @@ internal fn Reader.new(take stream: Stream) -> Reader { Reader { stream } }
 pub fn Reader.remaining(self) -> Size { @stream.remaining() }
 
 // Returns the rest of the current buffer, or its next `limit` bytes, without copying them. Returns
-// none at the end of the stream.
+// none at the end of the stream, or if `limit` is 0.
 pub inline fn Reader.next_chunk(edit self, memory: [u8], limit: Size = 1 << 32) -> [u8]? {
   from memory
-  require @stream.memory_size <= memory.size, limit > 0
+  require @stream.memory_size <= memory.size
 
-  if @remaining() == 0 { return none }
+  if @remaining() == 0 or limit == 0 { return none }
   piece = @stream.advance(limit)
   memory[piece.address..piece.end()]
 }

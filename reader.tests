@@ -16,6 +16,13 @@ test "chunks end with their buffers, or at the limit" {
   expect reader.next_chunk(letters) is none
 }
 
+test "a loop over chunks can count down a length that the guest chose, even 0" {
+  var reader = Reader.new(stream_of([(10, 2), (1, 3)])), seen = List<u8>()
+  length = each(0..=5)
+  while reader.next_chunk(letters, length - seen.size) is some(chunk) { seen.extend(chunk) }
+  expect seen == "klbcd".bytes[..length]
+}
+
 test "numbers are read wherever the buffers split them" {
   memory = List.filled_by(15, i => u8(i + 1))
   split = each(0..16)
