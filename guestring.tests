@@ -100,6 +100,17 @@ test "a count of posts that overfills the ring or goes backward changes nothing"
   expect driver.collect(memory) == Completion { tag: 1 }
 }
 
+test "a chain may use memory that was added after the ring was made" {
+  var (memory, driver, ring) = start()
+  memory.grow_to(2000, 0)
+  driver.post(edit memory, 1, 0, [writable(1998, 2)])
+  var request = ring.accept(edit memory)
+  expect request.reader.memory_size() == 2000 and request.writer.memory_size() == 2000
+  request.say(edit memory, "ok")
+  ring.complete(edit memory, request)
+  expect memory[1998..].utf8() == "ok"
+}
+
 test "a ring has to be a power of two in size, and in memory" {
   memory = List.filled(1000, u8(0))
   expect Ring.new(memory, 712, 4, Limits { max_slots: 4 }) succeeds

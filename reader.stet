@@ -13,11 +13,15 @@ internal fn Reader.new(take stream: Stream) -> Reader { Reader { stream } }
 
 pub fn Reader.remaining(self) -> Size { @stream.remaining() }
 
+// The size of the memory that the buffers were checked against. Each call requires at least this
+// much.
+pub fn Reader.memory_size(self) -> Size { @stream.memory_size }
+
 // Returns the rest of the current buffer, or its next `limit` bytes, without copying them. Returns
 // none at the end of the stream, or if `limit` is 0.
 pub inline fn Reader.next_chunk(edit self, memory: [u8], limit: Size = 1 << 32) -> [u8]? {
   from memory
-  require @stream.memory_size <= memory.size
+  require @memory_size() <= memory.size
 
   if @remaining() == 0 or limit == 0 { return none }
   piece = @stream.advance(limit)
@@ -26,7 +30,7 @@ pub inline fn Reader.next_chunk(edit self, memory: [u8], limit: Size = 1 << 32) 
 
 // Fills all of `out` with the next bytes.
 pub inline fn Reader.read(edit self, memory: [u8], edit out: [u8]) fails TooShort {
-  require @stream.memory_size <= memory.size
+  require @memory_size() <= memory.size
   claim terminates
   claim fails == (out.size > (old self).remaining())
   claim @remaining() == (old self).remaining() - if succeeds { out.size } else { 0 }
@@ -60,7 +64,7 @@ pub fn Reader.skip(edit self, count: Size) fails TooShort {
 }
 
 pub inline fn Reader.byte(edit self, memory: [u8]) -> u8 fails TooShort {
-  require @stream.memory_size <= memory.size
+  require @memory_size() <= memory.size
 
   var bytes = [u8(0); 1]
   @read(memory, edit bytes)
@@ -68,7 +72,7 @@ pub inline fn Reader.byte(edit self, memory: [u8]) -> u8 fails TooShort {
 }
 
 pub inline fn Reader.le16(edit self, memory: [u8]) -> u16 fails TooShort {
-  require @stream.memory_size <= memory.size
+  require @memory_size() <= memory.size
 
   var bytes = [u8(0); 2]
   @read(memory, edit bytes)
@@ -76,7 +80,7 @@ pub inline fn Reader.le16(edit self, memory: [u8]) -> u16 fails TooShort {
 }
 
 pub inline fn Reader.le32(edit self, memory: [u8]) -> u32 fails TooShort {
-  require @stream.memory_size <= memory.size
+  require @memory_size() <= memory.size
 
   var bytes = [u8(0); 4]
   @read(memory, edit bytes)
@@ -84,7 +88,7 @@ pub inline fn Reader.le32(edit self, memory: [u8]) -> u32 fails TooShort {
 }
 
 pub inline fn Reader.le64(edit self, memory: [u8]) -> u64 fails TooShort {
-  require @stream.memory_size <= memory.size
+  require @memory_size() <= memory.size
 
   var bytes = [u8(0); 8]
   @read(memory, edit bytes)

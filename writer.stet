@@ -30,6 +30,10 @@ internal fn Writer.finish(take self) -> Stream {
 pub fn Writer.written(self) -> Size { @stream.position }
 pub fn Writer.remaining(self) -> Size { @stream.remaining() }
 
+// The size of the memory that the buffers were checked against. Each call requires at least this
+// much.
+pub fn Writer.memory_size(self) -> Size { @stream.memory_size }
+
 // Whether each byte that differs between two memories is one that was written since `start`.
 spec fn Writer.accounts_for(self, before: [u8], after: [u8], start: Int) -> Bool {
   before.size == after.size and every at in 0..after.size {
@@ -50,7 +54,7 @@ pub inline fn Writer.write_in_place<E>(
   count: Size,
   fill: fn(Size, edit [u8]) fails E,
 ) fails TooShort | E {
-  require @stream.memory_size <= memory.size
+  require @memory_size() <= memory.size
   claim if succeeds { @written() == (old self).written() + count }
   claim @accounts_for(old memory, memory, (old self).written())
 
@@ -72,7 +76,7 @@ pub inline fn Writer.write_in_place<E>(
 }
 
 pub inline fn Writer.write(edit self, edit memory: [u8], bytes: [u8]) fails TooShort {
-  require @stream.memory_size <= memory.size
+  require @memory_size() <= memory.size
   claim never panics
   claim terminates
   claim fails == (bytes.size > (old self).remaining())
@@ -88,7 +92,7 @@ pub inline fn Writer.write(edit self, edit memory: [u8], bytes: [u8]) fails TooS
 // a later chunk may read what an earlier one wrote.
 pub fn Writer.copy_from(edit self, edit memory: [u8], edit reader: Reader, count: Size)
     fails TooShort {
-  require @stream.memory_size <= memory.size, reader.stream.memory_size <= memory.size
+  require @memory_size() <= memory.size, reader.memory_size() <= memory.size
   claim terminates
   claim fails == (count > min((old self).remaining(), (old reader).remaining()))
   claim @written() == (old self).written() + if succeeds { count } else { 0 }
