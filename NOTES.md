@@ -12,3 +12,13 @@
 4. A device reads the readable buffers and writes the writable ones, in the chain's order, and touches nothing else.
 5. Each accepted request completes once, in whatever order the device likes, with the exact count of bytes written.
 6. The guest isn't notified before its threshold is reached, and is notified once it is.
+
+## Other rules
+- Readable and writable buffers may come in any order, and may overlap each other.
+- An empty buffer counts toward `max_buffers`, and its address can't be past the end of memory. An indirect table counts toward neither limit.
+- If a chain has several faults, one in its links or its indirect table is named before one in a buffer, and an earlier buffer's before a later one's. A loop that doesn't close within `max_buffers` is named `too_many_buffers`.
+- The host never looks at a tag, so two posts may share one.
+- A rejection's completion counts toward the threshold.
+- A threshold stands for the count nearest to the host's, so it can be up to 2^31 ahead. One that's set after it was passed still gets a notification, unless one has been given since. A cleared ring's threshold of 0 asks for none until the count wraps.
+- `BadPostCount` doesn't disable the ring. Requests in flight can still complete, and `next` works again if the guest mends its count.
+- There's no way to cancel a request. To reset a device, complete what's in flight, and then make a new `Ring`.

@@ -1,2 +1,115 @@
 # guestring
-The host side of a shared request ring. It checks a virtual machine's linked buffer descriptors, and gives device code a reader and a writer over the buffers that they name.
+The host side of a request ring that's shared with a virtual machine you don't trust. The guest posts chains of descriptors, each naming a stretch of its memory. This package takes a private copy of a chain, checks it, and gives your device a reader and a writer that cross the pieces in place. Requests may finish in any order, and the guest is only notified once its threshold is reached.
+
+Add it with `stet add DIR vm/guestring`. This program is a device that echoes what it's sent:
+
+```stet
+import vm/guestring { Request, Ring }
+import vm/guestring/guest { Guest, readable, writable }
+import vm/guestring/layout { Layout }
+
+// Returns a status for the guest's driver. The guest chooses the sizes, so they may not fit.
+fn echo(edit request: Request, edit memory: [u8]) -> u16 {
+  size = request.reader.remaining()
+  request.writer.copy_from(edit memory, edit request.reader, size) catch _ { return 1 }
+  0
+}
+
+// Run this when the guest says that it has posted. It fails if the guest has broken its ring.
+fn poll(edit ring: Ring, edit memory: [u8]) {
+  while ring.next(edit memory) is some(arrival) {
+    match take arrival {
+      :accepted(accepted) => {
+        var request = accepted
+        status = echo(edit request, edit memory)
+        ring.complete(edit memory, request, status)
+      }
+      :rejected(fault) => Log.line("rejected: {fault}")
+    }
+  }
+
+  if ring.take_notification(memory) { Console.print("interrupt") }
+}
+
+fn main() {
+  // Guest stands in for the virtual machine's driver.
+  var memory = List.filled(4096, u8(0))
+  var driver = Guest.new(edit memory, Layout { address: 0, slots: 8 })
+  memory[1000..1005].copy_from("hello")
+  driver.post(edit memory, 7, 0, [readable(1000, 5), writable(2000, 2), writable(3000, 64)])
+  driver.notify_after(edit memory, 1)
+
+  var ring = Ring.new(memory, 0, 8)
+  poll(edit ring, edit memory)  // Prints "interrupt".
+  Console.print("{driver.collect(memory)?.written else 0} bytes")  // Prints "5 bytes".
+}
+```
+
+demo/main.stet is a small disk that keeps requests and finishes them out of order. Build it with `stet build demo/main.stet -o tmp/demo`.
+
+## Calls
+Guest memory is one slice, whose indexes are the guest's addresses. Pass the same guest's memory to every call. It may grow, but not shrink. The guest may change it between calls, but not during one, so this doesn't suit a guest that's running on another core.
+
+| Call | What it does |
+|-|-|
+| `Ring.new(memory, address, slots, limits)` | Attaches to a ring, or fails with a `SetupError`. By default, `Limits` allows a ring 1024 slots, and a chain 1024 buffers and 16 MiB. |
+| `ring.next(edit memory)` | Takes the oldest post, and returns `:accepted(request)`, `:rejected(fault)` or none. A rejected post has already been answered. It fails with `BadPostCount` if the guest's count is impossible. |
+| `ring.complete(edit memory, request, status)` | Answers a request, with the count that its writer kept. |
+| `ring.take_notification(memory)` | Says whether to interrupt the guest. Call it after each batch of the two above. |
+| `ring.in_flight()` | Counts the requests that you still have to complete. |
+| `reader.next_chunk(memory, limit)` | Borrows the next contiguous bytes, without copying them. |
+| `reader.read`, `byte`, `le16`, `le32`, `le64`, `skip` | Copy out or pass over the next bytes, wherever the buffers split them. |
+| `writer.write_in_place(edit memory, count, fill)` | Lends you the next `count` bytes to fill, a chunk at a time. All that's lent counts as written. |
+| `writer.write`, `copy_from` | Write your bytes, or move some straight from a reader. |
+| `remaining()`, `writer.written()`, `writer.tag` | Say where a cursor is, and which post it's for. |
+
+A cursor that's asked for more than it has left fails with `TooShort`, and changes nothing. Only descriptors are copied, so a payload can change between two reads: check your own copy of a field.
+
+## The ring
+A ring of N slots takes 128 + 40N bytes, where N is a power of two up to 65536. The guest clears it before use. Numbers are little-endian, and the counters wrap at 2^32. Post number n and completion number n are each in slot n % N.
+
+| Offset | Written by | Holds |
+|-|-|-|
+| 0 | guest | u32: how many posts it has made |
+| 4 | guest | u32: the threshold, which is the count of completions at which to notify it |
+| 64 | host | u32: how many posts it has taken. Their descriptors may be reused |
+| 68 | host | u32: how many completions it has written |
+| 128 | guest | N descriptors: u64 address, u32 size, u16 flags, u16 next |
+| 128 + 16N | guest | N posts: u32 tag, u32 index of the first descriptor |
+| 128 + 24N | host | N completions: u32 tag, u16 fault, u16 status, u64 bytes written |
+
+Flag 1 means that the chain goes on at `next`, and flag 2 that the buffer is writable. Flag 4, alone, means that the descriptor names an indirect table, and the chain goes on at that table's entry 0. A guest may have at most N posts whose completions it hasn't read.
+
+| Fault | The chain was rejected because |
+|-|-|
+| 1 `loops` | it uses a descriptor twice |
+| 2 `bad_link` | its head or a link is outside its table |
+| 3 `too_many_buffers`, 4 `too_many_bytes` | it's over a limit |
+| 5 `outside_memory` | a buffer or an indirect table leaves guest memory |
+| 6 `overwrites_ring` | a writable buffer overlaps this ring |
+| 7 `bad_flags` | a flag is unknown, or flag 4 isn't alone, or is in an indirect table |
+| 8 `bad_table` | an indirect table's size is 0, or isn't a multiple of 16 |
+
+## What's proved
+- Whatever is in guest memory, the ring and its cursors stay inside it, and their arithmetic doesn't overflow, short of 2^63 posts. `next`, `read`, `skip`, `write` and `copy_from` always end.
+- `next` and `complete` write nothing outside the ring. A rejected post is answered there, with its tag, its fault and a count of 0.
+- Following the links in one table succeeds exactly when they end, inside the table and the limit on buffers. So a loop never does. A copied chain passes its check exactly when its buffers are in memory, have known flags, can't write to the ring and fit the byte limit.
+- `read` returns the stream's next bytes. `write` and `copy_from` change only bytes of the stream that they count, and count exactly as many as they were asked to write.
+- `complete` adds one completion, with the request's tag and its writer's count.
+- A notification is given exactly when the threshold has been reached, and hadn't been at the last one.
+
+The compiler refuses a program that copies a request, drops one or completes one twice. A cursor holds its own list of addresses, and is never given a descriptor again.
+
+**Only tested,** against a plain host with a guest that scribbles on its ring (tests/), and by examples: that the copy has the guest's descriptors and goes on into indirect tables, that the streams have those buffers in order, which fault is named, which values are written, what `next_chunk`, `skip` and the number readers do, and when `next` returns none or fails. That `write_in_place` counts all it changes is proved only for this package's own closures. The stand-in guest is only tested.
+
+**Checked at run time,** with a panic: that the memory hasn't shrunk, that each chunk `write_in_place` lends is in it, and that a request is completed on a ring at the address that it came from. Nothing detects a mix-up between two guests.
+
+## Speed
+Once its lists have grown, a ring doesn't allocate. bench/main.stet times the host's whole share of a request, with the data in the cache. These are from one x86-64 core:
+
+| Request | Time |
+|-|-|
+| A header and 2 buffers of 32 bytes | 42 ns |
+| A header and 16 of 32 bytes, indirect | 200 ns |
+| A header and 16 of 4096 bytes, indirect | 2.4 µs |
+| A loop, rejected at the default limit | 3.1 µs |
