@@ -9,6 +9,8 @@ pub type Guest { pub readonly layout: Layout, posted: u32 = 0, collected: u32 = 
 
 // Clears the ring, as a guest does before it tells the host where it is.
 pub fn Guest.new(edit memory: [u8], layout: Layout) -> Guest {
+  require layout.end() <= memory.size
+
   memory[layout.address..layout.end()].fill(0)
   Guest { layout }
 }
@@ -21,6 +23,8 @@ pub fn writable(address: u64, size: u32) -> Descriptor {
 
 // Stores `buffers` as an indirect table at `address`, and returns the descriptor that names it.
 pub fn indirect(edit memory: [u8], address: Size, buffers: [Descriptor]) -> Descriptor {
+  require address + buffers.size * descriptor_size <= memory.size
+
   store_linked(edit memory, address, 0, buffers)
   Descriptor {
     address: u64(address),
@@ -31,6 +35,7 @@ pub fn indirect(edit memory: [u8], address: Size, buffers: [Descriptor]) -> Desc
 
 // Links `buffers` together in the ring's table, from entry `head` on, and posts them.
 pub fn Guest.post(edit self, edit memory: [u8], tag: u32, head: u16, buffers: [Descriptor]) {
+  require @layout.end() <= memory.size
   require 1 <= buffers.size <= @layout.slots - head
 
   store_linked(edit memory, @layout.descriptors_at(), head, buffers)
@@ -39,6 +44,7 @@ pub fn Guest.post(edit self, edit memory: [u8], tag: u32, head: u16, buffers: [D
 
 // Posts whatever chain starts at entry `head`.
 pub fn Guest.post_head(edit self, edit memory: [u8], tag: u32, head: u32) {
+  require @layout.end() <= memory.size
   require @has_room()
 
   Post { tag, head }.store(edit memory, @layout.post_at(@posted))
@@ -51,6 +57,8 @@ pub fn Guest.has_room(self) -> Bool { @posted -% @collected < @layout.slots }
 
 // Returns the oldest completion that hasn't been collected.
 pub fn Guest.collect(edit self, memory: [u8]) -> Completion? {
+  require @layout.end() <= memory.size
+
   if memory.load_le32(@layout.completed_at()) == @collected { return none }
   completion = Completion.load(memory, @layout.completion_at(@collected))
   @collected = @collected +% 1
@@ -59,6 +67,8 @@ pub fn Guest.collect(edit self, memory: [u8]) -> Completion? {
 
 // Asks to be notified once `count` completions are waiting to be collected.
 pub fn Guest.notify_after(self, edit memory: [u8], count: u32) {
+  require @layout.end() <= memory.size
+
   memory.store_le32(@layout.threshold_at(), @collected +% count)
 }
 
