@@ -119,6 +119,37 @@ test "a ring has to be a power of two in size, and in memory" {
   expect Ring.new(memory, 0, 8, Limits { max_slots: 4 }) fails :too_many_slots
 }
 
+// Returns why a ring with the default limits rejects an indirect table of these buffers.
+fn fault_by_default(buffers: [Descriptor]) -> Fault? {
+  var (memory, driver, ring) = start()
+  memory.grow_to(1 << 20, 0)
+  driver.post(edit memory, 1, 0, [indirect(edit memory, 1000, buffers)])
+  arrival = ring.next(edit memory) catch e { panic("{e}") } else panic("nothing was posted")
+  match take arrival {
+    :accepted(request) => ring.complete(edit memory, request)
+    :rejected(fault) => return fault
+  }
+
+  none
+}
+
+test "by default a chain may have 1024 buffers" {
+  expect fault_by_default(List.filled(1024, readable(0, 1))) is none
+  expect fault_by_default(List.filled(1025, readable(0, 1))) == :too_many_buffers
+}
+
+test "by default a chain may have 16 MiB" {
+  full = List.filled(16, readable(0, 1 << 20))
+  expect fault_by_default(full) is none
+  expect fault_by_default(full + [writable(500, 1)]) == :too_many_bytes
+}
+
+test "by default a ring may have 1024 slots" {
+  memory = List.filled(1 << 17, u8(0))
+  expect Ring.new(memory, 0, 1024) succeeds
+  expect Ring.new(memory, 0, 2048) fails :too_many_slots
+}
+
 // Posts and completes `count` requests.
 fn Ring.run(edit self, edit memory: [u8], edit driver: Guest, count: Size) {
   for _ in 0..count {

@@ -16,6 +16,12 @@ test "chunks end with their buffers, or at the limit" {
   expect reader.next_chunk(letters) is none
 }
 
+test "without a limit, a chunk is the whole rest of its buffer" {
+  memory = List.filled(1 << 24, u8(0))
+  var reader = Reader.new(stream_of([(0, 1 << 24)]))
+  expect reader.next_chunk(memory)?.size == 1 << 24
+}
+
 test "a loop over chunks can count down a length that the guest chose, even 0" {
   var reader = Reader.new(stream_of([(10, 2), (1, 3)])), seen = List<u8>()
   length = each(0..=5)
