@@ -10,7 +10,7 @@
 2. A chain that loops, leaves guest memory or is too long is rejected, and none of its buffers is written. A good chain is accepted.
 3. Once a request is accepted, changing its descriptors has no effect on it.
 4. A device reads the readable buffers and writes the writable ones, in the chain's order, and touches nothing else.
-5. Each accepted request completes once, in whatever order the device likes, with the exact count of bytes written.
+5. Each accepted request completes once, on the `Ring` that accepted it, in whatever order the device likes, with the exact count of bytes written.
 6. The guest isn't notified before its threshold is reached, and is notified once it is.
 
 ## Other rules
@@ -21,4 +21,4 @@
 - A rejection's completion counts toward the threshold.
 - A threshold stands for the count nearest to the host's, so it can be up to 2^31 ahead. One that's set after it was passed still gets a notification, unless one has been given since. A cleared ring's threshold of 0 asks for none until the count wraps.
 - `BadPostCount` doesn't disable the ring. Requests in flight can still complete, and `next` works again if the guest mends its count.
-- There's no way to cancel a request. To reset a device, complete what's in flight, and then make a new `Ring`.
+- There's no way to cancel a request. To reset a device, complete what's in flight, and then make a new `Ring`. The new one panics if it's given a request from the old one.

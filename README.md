@@ -1,7 +1,7 @@
 # guestring
 The host side of a request ring that's shared with a virtual machine you don't trust. The guest posts chains of descriptors, each naming a stretch of its memory. This package takes a private copy of a chain, checks it, and gives your device a reader and a writer that cross the pieces in place. Requests may finish in any order, and the guest is only notified once its threshold is reached.
 
-Add it with `stet add DIR vm/guestring`. This program is a device that echoes what it's sent:
+Add it with `stet add DIR vm/guestring`, and write `may use Random` below its entry in package.stet. Each `Ring` draws one random number, to know its own requests by. This program is a device that echoes what it's sent:
 
 ```stet
 import vm/guestring { Request, Ring }
@@ -61,7 +61,7 @@ Guest memory is one slice, whose indexes are the guest's addresses. Pass the sam
 | `reader.read`, `byte`, `le16`, `le32`, `le64`, `skip` | Copy out or pass over the next bytes, wherever the buffers split them. |
 | `writer.write_in_place(edit memory, count, fill)` | Lends you the next `count` bytes to fill, a chunk at a time. All that's lent counts as written. |
 | `writer.write`, `copy_from` | Write your bytes, or move some straight from a reader. |
-| `remaining()`, `writer.written()`, `writer.tag` | Say where a cursor is, and which post it's for. |
+| `remaining()`, `writer.written()`, `writer.tag`, `writer.ring_id` | Say where a cursor is, which post it's for, and the `id` of the ring that it came from. |
 
 A cursor that's asked for more than it has left fails with `TooShort`, and changes nothing. Only descriptors are copied, so a payload can change between two reads: check your own copy of a field.
 
@@ -102,7 +102,7 @@ The compiler refuses a program that copies a request, drops one or completes one
 
 **Only tested,** against a plain host with a guest that scribbles on its ring (tests/), and by examples: that the copy has the guest's descriptors and goes on into indirect tables, that the streams have those buffers in order, which fault is named, which values are written, what `next_chunk`, `skip` and the number readers do, and when `next` returns none or fails. That `write_in_place` counts all it changes is proved only for this package's own closures. The stand-in guest is only tested.
 
-**Checked at run time,** with a panic: that the memory hasn't shrunk, that each chunk `write_in_place` lends is in it, and that a request is completed on a ring at the address that it came from. Nothing detects a mix-up between two guests.
+**Checked at run time,** with a panic: that the memory hasn't shrunk, that each chunk `write_in_place` lends is in it, and that a request is completed on the `Ring` that it came from, and not on one that replaced it or on another guest's. That goes by a random 63-bit id. Nothing detects a call that's given the wrong guest's memory.
 
 ## Speed
 Once its lists have grown, a ring doesn't allocate. bench/main.stet times the host's whole share of a request, with the data in the cache. These are from one x86-64 core:

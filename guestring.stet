@@ -34,7 +34,11 @@ pub type Arrival = accepted(Request) | rejected(Fault)
 
 // The guest can overwrite the counters in its memory, so the host keeps its own, which don't wrap.
 // `announced` is what `completed` was at the last notification.
+//
+// `id` ties a request to its ring. The address wouldn't do, since a ring that's made after a reset,
+// or for another guest, may have the same one.
 pub unique type Ring {
+  pub readonly id: Int,
   pub readonly layout: Layout,
   pub readonly limits: Limits,
   pub readonly taken: Int = 0,
@@ -70,13 +74,13 @@ BadPostCount is Shown {
 
 // Attaches to a ring that the guest has cleared. `address` and `slots` may come from the guest.
 pub fn Ring.new(memory: [u8], address: u64, slots: u32, limits: Limits = Limits {}) -> Ring
-    fails SetupError {
+    fails SetupError uses Random {
   slot_count = SlotCount.of(slots) else fail :bad_slot_count
   if slot_count > limits.max_slots { fail :too_many_slots }
   if address > u64(memory.size) { fail :outside_memory }
   layout = Layout { address: Int(address), slots: slot_count }
   if layout.end() > memory.size { fail :outside_memory }
-  Ring { layout, limits }
+  Ring { id: Random.below(Int.max_value()), layout, limits }
 }
 
 // How many requests have been accepted and not completed.
@@ -86,7 +90,8 @@ pub fn Ring.in_flight(self) -> Size { @taken - @completed }
 pub fn Ring.next(edit self, edit memory: [u8]) -> Arrival? fails BadPostCount {
   require @layout.end() <= memory.size
   claim terminates
-  claim @layout == old @layout and only_ring_changed(old memory, memory, @layout)
+  claim @id == old @id and @layout == old @layout
+  claim only_ring_changed(old memory, memory, @layout)
   claim if succeeds and result is some(arrival) {
     @taken == old @taken + 1 and match arrival {
       :accepted(request) => @completed == old @completed
@@ -102,7 +107,7 @@ pub fn Ring.next(edit self, edit memory: [u8]) -> Arrival? fails BadPostCount {
   }
 
   claim if succeeds and result is some(:accepted(request)) {
-    request.writer.tag == (old self).next_tag(old memory)
+    request.writer.tag == (old self).next_tag(old memory) and request.writer.ring_id == @id
   }
 
   posted = memory.load_le32(@layout.posted_at())
@@ -121,17 +126,14 @@ pub fn Ring.next(edit self, edit memory: [u8]) -> Arrival? fails BadPostCount {
   }
 
   @mark_taken(edit memory)
-  :accepted(Request {
-    reader: Reader.new(readable),
-    writer: Writer.new(writable, post.tag, @layout.address),
-  })
+  :accepted(Request { reader: Reader.new(readable), writer: Writer.new(writable, post.tag, @id) })
 }
 
 // Tells the guest that a request from this ring is done, and how many bytes its writer wrote.
 // `status` is passed on as it is, for the device and its driver to give a meaning to.
 pub fn Ring.complete(edit self, edit memory: [u8], take request: Request, status: u16 = 0) {
   require @layout.end() <= memory.size
-  require request.writer.ring_address == @layout.address, @in_flight() > 0
+  require request.writer.ring_id == @id, @in_flight() > 0
   claim only_ring_changed(old memory, memory, @layout) and @taken == old @taken
   claim @has_answered(memory, old @completed, Completion {
     tag: old request.writer.tag,

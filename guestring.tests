@@ -203,7 +203,7 @@ test "a rejection counts toward the threshold" {
 
 test "a threshold that's ahead stays ahead, however long the guest has gone unnotified" {
   var memory = List.filled(1000, u8(0))
-  var ring = Ring { layout: small, limits: Limits {}, taken: 5 << 32, completed: 5 << 32 }
+  var ring = Ring { id: 0, layout: small, limits: Limits {}, taken: 5 << 32, completed: 5 << 32 }
   memory.store_le32(small.threshold_at(), each(u32(1), 1 << 31))
   expect not ring.take_notification(memory)
   memory.store_le32(small.threshold_at(), each(u32(0), 0xffff_ffff, (1 << 31) + 1))
@@ -212,5 +212,5 @@ test "a threshold that's ahead stays ahead, however long the guest has gone unno
 
 // Makes a ring that has already answered `count` posts, since no test could wait for 2^32 of them.
 pub fn ring_after(count: Size, layout: Layout, limits: Limits) -> Ring {
-  Ring { layout, limits, taken: count, completed: count, announced: count }
+  Ring { id: 0, layout, limits, taken: count, completed: count, announced: count }
 }

@@ -15,11 +15,11 @@ import ./stream { Piece, Stream, TooShort, address_of }
 pub unique type Writer {
   stream: Stream,
   pub readonly tag: u32,
-  pub readonly ring_address: Size,
+  pub readonly ring_id: Int,
 } must finish
 
-internal fn Writer.new(take stream: Stream, tag: u32, ring_address: Size) -> Writer {
-  Writer { stream, tag, ring_address }
+internal fn Writer.new(take stream: Stream, tag: u32, ring_id: Int) -> Writer {
+  Writer { stream, tag, ring_id }
 }
 
 internal fn Writer.finish(take self) -> Stream {
