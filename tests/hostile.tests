@@ -4,7 +4,7 @@
 import random { Rng }
 import ../guestring { Limits, Request, Ring, ring_after }
 import ../layout { Layout }
-import ./model { Chain, Host, put }
+import ./model { Chain, Host, chunk_size, load, put, store }
 
 const memory_size = 900
 const ring_at = 200
@@ -119,31 +119,68 @@ fn World.next(edit self) {
 }
 
 fn World.read(edit self, which: Int, count: Size) {
-  edit reader = @requests[which].reader
-  edit addresses = @expected[which].chain.readable
-  expect reader.remaining() == addresses.size
+  edit bytes = @expected[which].chain.readable
   var out = List.filled(count, u8(0))
-  reader.read(@memory, edit out) catch _ {
-    expect count > addresses.size
+  @requests[which].reader.read(@memory, edit out) catch _ {
+    expect count > bytes.size
     return
   }
 
-  expect out == addresses[..count].map(at => @expected_memory[at])
-  addresses.remove_range(0, count)
+  expect out == load(@expected_memory, edit bytes, count)
+}
+
+fn World.skip(edit self, which: Int, count: Size) {
+  edit bytes = @expected[which].chain.readable
+  @requests[which].reader.skip(count) catch _ {
+    expect count > bytes.size
+    return
+  }
+
+  bytes.remove_range(0, count)
+}
+
+fn World.next_chunk(edit self, which: Int, limit: Size) {
+  edit bytes = @expected[which].chain.readable
+  values = load(@expected_memory, edit bytes, min(chunk_size(bytes), limit))
+  match @requests[which].reader.next_chunk(@memory, limit) {
+    some(chunk) => expect chunk == values and not chunk.is_empty()
+    none => expect values.is_empty()
+  }
 }
 
 fn World.write(edit self, which: Int, count: Size) {
-  edit writer = @requests[which].writer
   edit expected = @expected[which]
-  expect writer.remaining() == expected.chain.writable.size
-  bytes = @rng.bytes(count)
-  writer.write(edit @memory, bytes) catch _ {
+  values = @rng.bytes(count)
+  @requests[which].writer.write(edit @memory, values) catch _ {
     expect count > expected.chain.writable.size
     return
   }
 
-  for byte in bytes { @expected_memory[expected.chain.writable.remove(0)] = byte }
+  store(edit @expected_memory, edit expected.chain.writable, values)
   expected.written += count
+}
+
+// The reader may be another request's, and its buffers may overlap the writer's.
+fn World.copy_from(edit self, from: Int, to: Int, count: Size) {
+  var reader = @requests[from].reader, sources = @expected[from].chain.readable
+  edit expected = @expected[to]
+  @requests[to].writer.copy_from(edit @memory, edit reader, count) catch _ {
+    expect count > min(sources.size, expected.chain.writable.size)
+    @requests[from].reader = reader
+    return
+  }
+
+  var left = count
+  while left > 0 {
+    size = min(left, min(chunk_size(sources), chunk_size(expected.chain.writable)))
+    values = load(@expected_memory, edit sources, size)
+    store(edit @expected_memory, edit expected.chain.writable, values)
+    left -= size
+  }
+
+  expected.written += count
+  @requests[from].reader = reader
+  @expected[from].chain.readable = sources
 }
 
 fn World.complete(edit self, which: Int) {
@@ -155,12 +192,15 @@ fn World.complete(edit self, which: Int) {
 
 fn World.step(edit self) {
   held = @requests.size
-  match @rng.below(12) {
+  match @rng.below(16) {
     0 | 1 => @scribble()
     2 => expect @ring.take_notification(@memory) == @host.take_notification(@expected_memory)
     3 if held > 0 => @complete(@rng.below(held))
     4 | 5 if held > 0 => @read(@rng.below(held), @rng.below(16))
     6 | 7 | 8 if held > 0 => @write(@rng.below(held), @rng.below(16))
+    9 if held > 0 => @skip(@rng.below(held), @rng.below(4))
+    10 if held > 0 => @next_chunk(@rng.below(held), @rng.below(16))
+    11 | 12 if held > 0 => @copy_from(@rng.below(held), @rng.below(held), @rng.below(16))
     else => @next()
   }
 }
@@ -168,9 +208,13 @@ fn World.step(edit self) {
 // Returns the outcomes that the run's posts had.
 fn run(seed: Int) -> Set<Int> {
   var world = World.new(seed)
-  for _ in 0..300 {
+  for _ in 0..400 {
     world.step()
     expect world.memory == world.expected_memory and world.ring.in_flight() == world.expected.size
+    for i, expected in world.expected {
+      expect world.requests[i].reader.remaining() == expected.chain.readable.size
+      expect world.requests[i].writer.remaining() == expected.chain.writable.size
+    }
   }
 
   while world.requests.size > 0 { world.complete(0) }

@@ -1,7 +1,9 @@
 // A slow and plain host, written from README.md's description of the ring. It calls nothing in the
 // package, and keeps a chain as one address for each of its bytes.
 
-pub data Chain { readable: List<Int> = [], writable: List<Int> = [] }
+// `buffer` is the place in the chain of the buffer that the byte is in.
+pub data Byte { address: Int, buffer: Int }
+pub data Chain { readable: List<Byte> = [], writable: List<Byte> = [] }
 pub data Rejected { code: Int }
 
 pub data Host {
@@ -30,6 +32,22 @@ pub fn put(edit memory: [u8], at: Int, size: Int, value: i128) {
   }
 }
 
+// How many of the first bytes are in one buffer.
+pub fn chunk_size(bytes: [Byte]) -> Size { bytes.count(byte => byte.buffer == bytes[0].buffer) }
+
+// Removes the first `count` bytes, and returns what they hold.
+pub fn load(memory: [u8], edit bytes: List<Byte>, count: Size) -> List<u8> {
+  values = bytes[..count].map(byte => memory[byte.address])
+  bytes.remove_range(0, count)
+  values
+}
+
+// Gives the first bytes these values, in order, and removes them.
+pub fn store(edit memory: [u8], edit bytes: List<Byte>, values: [u8]) {
+  for i, value in values { memory[bytes[i].address] = value }
+  bytes.remove_range(0, values.size)
+}
+
 // How far the guest's count of posts is ahead of those that were taken.
 pub fn Host.waiting(self, memory: [u8]) -> Int {
   (Int(number(memory, @address, 4)) - @taken).floor_mod(wrap)
@@ -46,16 +64,16 @@ pub fn Host.publish_taken(self, edit memory: [u8]) { put(edit memory, @address +
 
 pub fn Host.walk(self, memory: [u8], head: Int) -> Chain fails Rejected {
   var chain = Chain {}
-  for (address, size, flags) in @buffers(memory, head) {
+  for buffer, (address, size, flags) in @buffers(memory, head) {
     if flags > 3 { fail Rejected { code: 7 } }
     if address + size > memory.size { fail Rejected { code: 5 } }
     if chain.readable.size + chain.writable.size + size > @max_bytes { fail Rejected { code: 4 } }
     for byte in Int(address)..Int(address + size) {
       if flags < 2 {
-        chain.readable.push(byte)
+        chain.readable.push(Byte { address: byte, buffer })
       } else {
         if @address <= byte < @address + 128 + 40 * @slots { fail Rejected { code: 6 } }
-        chain.writable.push(byte)
+        chain.writable.push(Byte { address: byte, buffer })
       }
     }
   }
