@@ -4,6 +4,8 @@
 
 must only panic explicitly
 
+part proofs/chain
+
 import ./layout { Descriptor, Layout, descriptor_size }
 import ./stream { Piece, Stream }
 
@@ -33,6 +35,8 @@ pub fn copy_chain(
   edit chain: List<Descriptor>,
 ) fails Fault {
   require ring.end() <= memory.size
+  claim succeeds == (buffers_of(memory, ring, head, max_buffers) is not none)
+  claim if succeeds { buffers_of(memory, ring, head, max_buffers) == chain }
 
   chain.clear()
   copy_links(memory[ring.descriptors_at()..ring.posts_at()], head, max_buffers, edit chain)
@@ -50,9 +54,10 @@ pub fn copy_chain(
 // Appends the descriptors that are linked from `first` in one table.
 inline fn copy_links(table: [u8], first: u32, max_buffers: Size, edit chain: List<Descriptor>)
     fails Fault {
-  spec steps = min(table.size / 16, max_buffers - old chain.size)
+  spec room = max_buffers - old chain.size
 
-  claim succeeds == ends_within(table, first, steps)
+  claim succeeds == ends_within(table, first, room)
+  claim if succeeds { chain == old chain + links(table, first, room) }
   claim if succeeds { old chain.size < chain.size <= max_buffers }
 
   entries = table.size / descriptor_size
@@ -60,8 +65,11 @@ inline fn copy_links(table: [u8], first: u32, max_buffers: Size, edit chain: Lis
   var index = first
 
   // A chain with more descriptors than its table has must have used one twice.
+  proof ends_within_its_table(table, first, room)
   for step in 0..min(entries, max_buffers - start) {
-    invariant ends_within(table, first, steps) == ends_within(table, index, steps - step)
+    invariant ends_within(table, first, room) == ends_within(table, index, room - step)
+    invariant ends_within(table, first, entries) == ends_within(table, index, entries - step)
+    invariant old chain + links(table, first, room) == chain + links(table, index, room - step)
 
     if index >= entries { fail :bad_link }
     descriptor = Descriptor.load(table, Int(index) * descriptor_size)
@@ -73,14 +81,6 @@ inline fn copy_links(table: [u8], first: u32, max_buffers: Size, edit chain: Lis
   // The chain is rejected, and the copied links say why, so good chains pay nothing to find loops.
   if index >= entries { fail :bad_link }
   fail if leads_back(first, chain[start..]) { Fault.loops } else { Fault.too_many_buffers }
-}
-
-// Whether the links from `index` stay in the table, and end after at most `steps` descriptors. A
-// loop never does.
-spec fn ends_within(table: [u8], index: Int, steps: Int) -> Bool {
-  if steps <= 0 or index < 0 or 16 * index + 16 > table.size { return false }
-  table.load_le16(16 * index + 12) % 2 == 0
-    or ends_within(table, table.load_le16(16 * index + 14), steps - 1)
 }
 
 // Whether the last of these linked descriptors links to one of them.
@@ -131,6 +131,66 @@ pub fn check_chain(
       readable.push(piece)
     }
   }
+}
+
+// The claims above are written in these terms, which take their offsets and flags from README.md.
+
+// The buffers of the chain that starts at `head`, in order. It's none if the links leave their
+// table or don't end within `max_buffers`, or if an indirect table is misshapen or leaves memory.
+pub spec fn buffers_of(
+  memory: [u8],
+  ring: Layout,
+  head: Int,
+  max_buffers: Int,
+) -> List<Descriptor>? {
+  if ring.address + 128 + 16 * ring.slots > memory.size { return none }
+  ring_table = memory[ring.address + 128..ring.address + 128 + 16 * ring.slots]
+  if not ends_within(ring_table, head, max_buffers) { return none }
+  direct = links(ring_table, head, max_buffers)
+  last = try direct.last()
+  if last.flags != 4 { return direct }
+
+  if last.size == 0 or last.size % 16 != 0 or last.address + last.size > memory.size { return none }
+  table = memory[Int(last.address)..Int(last.address) + last.size]
+  room = max_buffers - (direct.size - 1)
+  if not ends_within(table, 0, room) { return none }
+  direct[..direct.size - 1] + links(table, 0, room)
+}
+
+// Whether the links from `index` stay in the table, and end after at most `steps` descriptors.
+spec fn ends_within(table: [u8], index: Int, steps: Int) -> Bool {
+  if steps <= 0 or index < 0 or 16 * index + 16 > table.size { return false }
+  table.load_le16(16 * index + 12) % 2 == 0
+    or ends_within(table, table.load_le16(16 * index + 14), steps - 1)
+}
+
+// Links that enter a set of entries, each of which links to one of the set, aren't taken to end.
+pub proof fn a_loop_never_ends(table: [u8], entries: [Int], index: Int, steps: Int) {
+  require entries.has(index)
+  require every entry in entries {
+    0 <= entry < table.size / 16
+      and table.load_le16(16 * entry + 12) % 2 == 1
+      and entries.has(table.load_le16(16 * entry + 14))
+  }
+
+  claim not ends_within(table, index, steps)
+
+  if steps > 0 {
+    a_loop_never_ends(table, entries, table.load_le16(16 * index + 14), steps - 1)
+  }
+}
+
+// The descriptors that those links pass through.
+spec fn links(table: [u8], index: Int, steps: Int) -> List<Descriptor> {
+  if steps <= 0 or index < 0 or 16 * index + 16 > table.size { return [] }
+  entry = Descriptor {
+    address: table.load_le64(16 * index),
+    size: table.load_le32(16 * index + 8),
+    flags: table.load_le16(16 * index + 12),
+    next: table.load_le16(16 * index + 14),
+  }
+
+  if entry.flags % 2 == 0 { [entry] } else { [entry] + links(table, entry.next, steps - 1) }
 }
 
 // Whether a buffer has only the two lowest flags, lies in memory, and can't write to the ring.
