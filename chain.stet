@@ -109,9 +109,12 @@ pub fn check_chain(
 ) fails Fault {
   require readable.memory_size == memory_size, writable.memory_size == memory_size
   require readable.size == 0, writable.size == 0
-  claim succeeds
-    == (chain.all(each => is_good(each, memory_size, ring))
-      and chain.sum(each => each.size) <= max_bytes)
+  claim succeeds == are_allowed(chain, memory_size, ring, max_bytes)
+  claim if succeeds {
+    readable.pieces == old readable.pieces + pieces_of(chain, is_writable: false)
+      and writable.pieces == old writable.pieces + pieces_of(chain, is_writable: true)
+  }
+
   claim if succeeds {
     readable.size + writable.size == chain.sum(each => each.size)
   }
@@ -119,6 +122,8 @@ pub fn check_chain(
   for at, descriptor in chain {
     invariant readable.size + writable.size == chain[..at].sum(each => each.size) <= max_bytes
     invariant chain[..at].all(each => is_good(each, memory_size, ring))
+    invariant readable.pieces == old readable.pieces + pieces_of(chain[..at], is_writable: false)
+    invariant writable.pieces == old writable.pieces + pieces_of(chain[..at], is_writable: true)
 
     if descriptor.flags & ~(layout.more | layout.writable) != 0 { fail :bad_flags }
     piece = piece_of(descriptor, memory_size)
@@ -191,6 +196,25 @@ spec fn links(table: [u8], index: Int, steps: Int) -> List<Descriptor> {
   }
 
   if entry.flags % 2 == 0 { [entry] } else { [entry] + links(table, entry.next, steps - 1) }
+}
+
+pub spec fn are_allowed(
+  buffers: [Descriptor],
+  memory_size: Int,
+  ring: Layout,
+  max_bytes: Int,
+) -> Bool {
+  buffers.all(each => is_good(each, memory_size, ring))
+    and buffers.sum(each => each.size) <= max_bytes
+}
+
+// The stretches that the buffers of one direction name, in order, without the empty ones. Nor has
+// it any with an address that no memory reaches, since those aren't allowed.
+pub spec fn pieces_of(buffers: [Descriptor], is_writable: Bool) -> List<Piece> {
+  last = buffers.last() else return []
+  earlier = pieces_of(buffers[..buffers.size - 1], is_writable)
+  if (last.flags >= 2) != is_writable or last.size == 0 or last.address > 1 << 56 { return earlier }
+  earlier + [Piece { address: Int(last.address), size: last.size }]
 }
 
 // Whether a buffer has only the two lowest flags, lies in memory, and can't write to the ring.

@@ -13,13 +13,14 @@ must only panic explicitly
 import ./chain
 import ./layout { Completion, Descriptor, Layout, Post, SlotCount }
 import ./reader
-import ./stream { Piece, Stream }
+import ./stream { Stream }
 import ./writer
 
 pub type Fault = chain.Fault
 pub type Reader = reader.Reader
 pub type Writer = writer.Writer
 pub type TooShort = stream.TooShort
+pub type Piece = stream.Piece
 
 // What one guest may ask of the host. `max_buffers` and `max_bytes` are for each chain, and count
 // both directions together. A ring may come to hold 32 * max_slots * max_buffers bytes of copies,
@@ -108,6 +109,28 @@ pub fn Ring.next(edit self, edit memory: [u8]) -> Arrival? fails BadPostCount {
 
   claim if succeeds and result is some(:accepted(request)) {
     request.writer.tag == (old self).next_tag(old memory) and request.writer.ring_id == @id
+  }
+
+  // A post is accepted exactly when its chain is good, and then the cursors have its buffers.
+  spec buffers = (old self).next_buffers(old memory)
+  claim if succeeds and result is some(arrival) {
+    (arrival is :accepted(_))
+      == (buffers is some(all) and chain.are_allowed(all, memory.size, @layout, @limits.max_bytes))
+  }
+
+  claim if succeeds and result is some(:accepted(request)) {
+    buffers is some(all)
+      and request.reader.pieces() == chain.pieces_of(all, is_writable: false)
+      and request.writer.pieces() == chain.pieces_of(all, is_writable: true)
+  }
+
+  // Whatever the guest posts, no cursor leaves its memory, and no device can write to the ring.
+  claim if succeeds and result is some(:accepted(request)) {
+    request.reader.memory_size() == memory.size
+      and request.writer.memory_size() == memory.size
+      and request.reader.pieces().all(piece => piece.address + piece.size <= memory.size)
+      and request.writer.pieces().all(piece => piece.address + piece.size <= memory.size)
+      and request.writer.pieces().all(piece => misses(piece, @layout))
   }
 
   posted = memory.load_le32(@layout.posted_at())
@@ -205,10 +228,20 @@ spec fn only_ring_changed(before: [u8], after: [u8], ring: Layout) -> Bool {
   }
 }
 
+spec fn misses(piece: Piece, ring: Layout) -> Bool {
+  piece.address + piece.size <= ring.address
+    or piece.address >= ring.address + 128 + 40 * ring.slots
+}
+
 spec fn Ring.next_tag(self, memory: [u8]) -> u32 {
   memory.load_le32(
     @layout.address + 128 + 16 * @layout.slots + 8 * (u32.wrap(@taken) % @layout.slots)
   )
+}
+
+spec fn Ring.next_buffers(self, memory: [u8]) -> List<Descriptor>? {
+  at = @layout.address + 128 + 16 * @layout.slots + 8 * (u32.wrap(@taken) % @layout.slots)
+  chain.buffers_of(memory, @layout, memory.load_le32(at + 4), @limits.max_buffers)
 }
 
 // Whether completion `number` is the last one, and the guest can see it.

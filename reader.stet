@@ -5,13 +5,16 @@
 
 must only panic explicitly
 
-import ./stream { Stream, TooShort, address_of }
+import ./stream { Piece, Stream, TooShort, address_of }
 
 pub type Reader { internal stream: Stream }
 
 internal fn Reader.new(take stream: Stream) -> Reader { Reader { stream } }
 
 pub fn Reader.remaining(self) -> Size { @stream.remaining() }
+
+// The stretches of guest memory that it reads, from first to last.
+pub spec fn Reader.pieces(self) -> List<Piece> { @stream.pieces }
 
 // The size of the memory that the buffers were checked against. Each call requires at least this
 // much.

@@ -30,6 +30,9 @@ internal fn Writer.finish(take self) -> Stream {
 pub fn Writer.written(self) -> Size { @stream.position }
 pub fn Writer.remaining(self) -> Size { @stream.remaining() }
 
+// The stretches of guest memory that it writes, from first to last.
+pub spec fn Writer.pieces(self) -> List<Piece> { @stream.pieces }
+
 // The size of the memory that the buffers were checked against. Each call requires at least this
 // much.
 pub fn Writer.memory_size(self) -> Size { @stream.memory_size }
