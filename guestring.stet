@@ -76,6 +76,17 @@ BadPostCount is Shown {
 // Attaches to a ring that the guest has cleared. `address` and `slots` may come from the guest.
 pub fn Ring.new(memory: [u8], address: u64, slots: u32, limits: Limits = Limits {}) -> Ring
     fails SetupError uses Random {
+  claim succeeds
+    == (1 <= slots <= min(65536, limits.max_slots)
+      and slots.is_power_of_two()
+      and address + 128 + 40 * slots <= memory.size)
+  claim if succeeds {
+    result.layout.address == address
+      and result.layout.slots == slots
+      and result.limits == limits
+      and result.taken == 0
+  }
+
   slot_count = SlotCount.of(slots) else fail :bad_slot_count
   if slot_count > limits.max_slots { fail :too_many_slots }
   if address > u64(memory.size) { fail :outside_memory }
@@ -91,24 +102,35 @@ pub fn Ring.in_flight(self) -> Size { @taken - @completed }
 pub fn Ring.next(edit self, edit memory: [u8]) -> Arrival? fails BadPostCount {
   require @layout.end() <= memory.size
   claim terminates
-  claim @id == old @id and @layout == old @layout
+  claim @keeps_setup(old self) and @announced == old @announced
   claim only_ring_changed(old memory, memory, @layout)
-  claim if succeeds and result is some(arrival) {
-    @taken == old @taken + 1 and match arrival {
-      :accepted(request) => @completed == old @completed
-        and request.writer.written() == 0
-        and request.reader.remaining() + request.writer.remaining() <= @limits.max_bytes
-      :rejected(fault) => @has_answered(memory, old @completed, Completion {
-        tag: (old self).next_tag(old memory),
-        fault: fault.code,
-      })
-    }
+
+  // No post is passed over, and none is taken unless the guest has made it and has a slot for it.
+  spec ahead = ((old memory).load_le32(old @layout.address) - old @taken).floor_mod(1 << 32)
+  claim fails == (ahead + old @taken - old @completed > @layout.slots)
+  claim if succeeds { (result is none) == (ahead == 0) }
+  claim if succeeds and result is not none {
+    @taken == old @taken + 1 and memory.load_le32(@layout.address + 64) == @taken % (1 << 32)
   } else {
     memory == old memory and @taken == old @taken and @completed == old @completed
   }
 
+  // A rejected post is answered at once, and an accepted one isn't yet.
+  spec tag = (old self).next_tag(old memory)
+  claim if succeeds and result is some(:rejected(fault)) {
+    fault.code != 0
+      and @has_answered(memory, old @completed, Completion { tag, fault: fault.code })
+      and same_except(old memory, memory, @layout.address + 64, 8, @answer_at(old @completed), 16)
+  }
+
   claim if succeeds and result is some(:accepted(request)) {
-    request.writer.tag == (old self).next_tag(old memory) and request.writer.ring_id == @id
+    @completed == old @completed
+      and same_except(old memory, memory, @layout.address + 64, 4, 0, 0)
+      and request.writer.tag == tag
+      and request.writer.ring_id == @id
+      and request.writer.written() == 0
+      and request.reader.passed() == 0
+      and request.reader.remaining() + request.writer.remaining() <= @limits.max_bytes
   }
 
   // A post is accepted exactly when its chain is good, and then the cursors have its buffers.
@@ -157,7 +179,9 @@ pub fn Ring.next(edit self, edit memory: [u8]) -> Arrival? fails BadPostCount {
 pub fn Ring.complete(edit self, edit memory: [u8], take request: Request, status: u16 = 0) {
   require @layout.end() <= memory.size
   require request.writer.ring_id == @id, @in_flight() > 0
-  claim only_ring_changed(old memory, memory, @layout) and @taken == old @taken
+  claim @keeps_setup(old self) and @announced == old @announced and @taken == old @taken
+  claim only_ring_changed(old memory, memory, @layout)
+  claim same_except(old memory, memory, @layout.address + 68, 4, @answer_at(old @completed), 16)
   claim @has_answered(memory, old @completed, Completion {
     tag: old request.writer.tag,
     status,
@@ -181,6 +205,7 @@ pub fn Ring.take_notification(edit self, memory: [u8]) -> Bool {
 
   claim result == (old @announced < reached and @completed - reached < 1 << 31)
   claim @announced == if result { @completed } else { old @announced }
+  claim @keeps_setup(old self) and @taken == old @taken and @completed == old @completed
 
   // The threshold wraps, so it stands for whichever count is nearest to `completed`.
   passed_by = i32.wrap(u32.wrap(@completed) -% memory.load_le32(@layout.threshold_at()))
@@ -228,6 +253,17 @@ spec fn only_ring_changed(before: [u8], after: [u8], ring: Layout) -> Bool {
   }
 }
 
+// Whether two memories are the same, outside two stretches.
+spec fn same_except(before: [u8], after: [u8], a: Int, a_size: Int, b: Int, b_size: Int) -> Bool {
+  before.size == after.size and every at in 0..after.size {
+    after[at] == before[at] or a <= at < a + a_size or b <= at < b + b_size
+  }
+}
+
+spec fn Ring.keeps_setup(self, before: Ring) -> Bool {
+  @id == before.id and @layout == before.layout and @limits == before.limits
+}
+
 spec fn misses(piece: Piece, ring: Layout) -> Bool {
   piece.address + piece.size <= ring.address
     or piece.address >= ring.address + 128 + 40 * ring.slots
@@ -244,10 +280,13 @@ spec fn Ring.next_buffers(self, memory: [u8]) -> List<Descriptor>? {
   chain.buffers_of(memory, @layout, memory.load_le32(at + 4), @limits.max_buffers)
 }
 
+spec fn Ring.answer_at(self, number: Int) -> Int {
+  @layout.address + 128 + 24 * @layout.slots + 16 * (u32.wrap(number) % @layout.slots)
+}
+
 // Whether completion `number` is the last one, and the guest can see it.
 spec fn Ring.has_answered(self, memory: [u8], number: Int, answer: Completion) -> Bool {
-  at = @layout.address + 128 + 24 * @layout.slots + 16 * (u32.wrap(number) % @layout.slots)
   @completed == number + 1
     and memory.load_le32(@layout.address + 68) == @completed % (1 << 32)
-    and Completion.load(memory, at) == answer
+    and Completion.load(memory, @answer_at(number)) == answer
 }

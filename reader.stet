@@ -16,6 +16,9 @@ pub fn Reader.remaining(self) -> Size { @stream.remaining() }
 // The stretches of guest memory that it reads, from first to last.
 pub spec fn Reader.pieces(self) -> List<Piece> { @stream.pieces }
 
+// How many of their bytes it has read or skipped.
+pub spec fn Reader.passed(self) -> Int { @stream.position }
+
 // The size of the memory that the buffers were checked against. Each call requires at least this
 // much.
 pub fn Reader.memory_size(self) -> Size { @stream.memory_size }
