@@ -49,6 +49,23 @@ spec fn is_among(pieces: [Piece], start: Int, end: Int, at: Int) -> Bool {
   any n in start..end { address_of(pieces, n) == at }
 }
 
+// The last of those bytes that lies at this address. There can be several, if the guest made its
+// buffers overlap.
+spec fn last_at(pieces: [Piece], start: Int, end: Int, at: Int) -> Int? {
+  decreases end - start
+  claim if result is some(n) { start <= n < end and address_of(pieces, n) == at }
+
+  if end <= start { return none }
+  if address_of(pieces, end - 1) == at { end - 1 } else { last_at(pieces, start, end - 1, at) }
+}
+
+// Whether `memory` holds `bytes`, as the stream's bytes from `start` on.
+spec fn holds(memory: [u8], pieces: [Piece], start: Int, bytes: [u8]) -> Bool {
+  every at in 0..memory.size {
+    if last_at(pieces, start, start + bytes.size, at) is some(n) { memory[at] == bytes[n - start] }
+  }
+}
+
 // Lends `fill` the next `count` bytes of the guest's buffers, a chunk at a time, along with each
 // chunk's offset in those bytes. A chunk counts as written once it's lent, even if `fill` fails.
 pub inline fn Writer.write_in_place<E>(
@@ -64,9 +81,12 @@ pub inline fn Writer.write_in_place<E>(
   @stream.need(count)
   var done = 0
   while done < count {
+    invariant @written() == (old self).written() + done
+
     proof stream.next_bytes_are_contiguous(@stream)
     piece = @stream.advance(count - done)
     proof piece_is_accounted_for(@stream.pieces, piece, (old self).written(), @written())
+    proof piece_is_last(@stream.pieces, piece.address, piece.size, (old self).written(), @written())
 
     // A generic function's guards can't rely on claims. `write` proves that this never panics.
     if piece.end() > memory.size {
@@ -86,8 +106,16 @@ pub inline fn Writer.write(edit self, edit memory: [u8], bytes: [u8]) fails TooS
   claim @written() == (old self).written() + if succeeds { bytes.size } else { 0 }
   claim @accounts_for(old memory, memory, (old self).written())
 
+  claim if succeeds { holds(memory, @pieces(), (old self).written(), bytes) }
+
+  spec var filled = 0
   @write_in_place(edit memory, bytes.size, (at, edit chunk) => {
+    invariant 0 <= filled <= bytes.size
+    invariant holds(memory, (old self).pieces(), (old self).written(), bytes[..filled])
+
+    prove at == filled
     chunk.copy_from(bytes[at..at + chunk.size])
+    spec filled += chunk.size
   })
 }
 

@@ -19,3 +19,19 @@ proof fn piece_is_accounted_for(pieces: [Piece], piece: Piece, start: Int, end: 
     prove address_of(pieces, end - piece.size + at - piece.address) == at
   }
 }
+
+// The stretch that ends at `end` has the last byte at each of its addresses, and at no others.
+proof fn piece_is_last(pieces: [Piece], address: Int, size: Int, start: Int, end: Int) {
+  require 0 <= size, start <= end - size
+  require every n in end - size..end { address_of(pieces, n) == address + n - (end - size) }
+  claim every at: Int {
+    last_at(pieces, start, end, at)
+      == if address <= at < address + size {
+        some(end - size + at - address)
+      } else {
+        last_at(pieces, start, end - size, at)
+      }
+  }
+
+  if size > 0 { piece_is_last(pieces, address, size - 1, start, end - 1) }
+}
