@@ -66,6 +66,17 @@ spec fn holds(memory: [u8], pieces: [Piece], start: Int, bytes: [u8]) -> Bool {
   }
 }
 
+// Whether the bytes that were written since `start` have the values that the next bytes of `source`
+// had before. That leaves out a byte whose source an earlier one had already overwritten.
+spec fn Writer.has_copied(self, source: Reader, before: [u8], after: [u8], start: Int) -> Bool {
+  every at in 0..after.size {
+    if last_at(@pieces(), start, @written(), at) is some(n) {
+      from = address_of(source.pieces(), source.passed() + n - start)
+      before.get(from) == after[at] or is_among(@pieces(), start, n, from)
+    }
+  }
+}
+
 // Lends `fill` the next `count` bytes of the guest's buffers, a chunk at a time, along with each
 // chunk's offset in those bytes. A chunk counts as written once it's lent, even if `fill` fails.
 pub inline fn Writer.write_in_place<E>(
@@ -128,17 +139,26 @@ pub fn Writer.copy_from(edit self, edit memory: [u8], edit reader: Reader, count
   claim fails == (count > min((old self).remaining(), (old reader).remaining()))
   claim @written() == (old self).written() + if succeeds { count } else { 0 }
   claim @accounts_for(old memory, memory, (old self).written())
+  claim reader.passed() == (old reader).passed() + if succeeds { count } else { 0 }
+  claim reader.pieces() == (old reader).pieces()
+    and reader.memory_size() == (old reader).memory_size()
+  claim @has_copied(old reader, old memory, memory, (old self).written())
 
   reader.stream.need(count)
   @stream.need(count)
   var left = count
   while left > 0 {
     invariant @written() == (old self).written() + count - left
+    invariant reader.passed() == (old reader).passed() + count - left
+    invariant @accounts_for(old memory, memory, (old self).written())
+    invariant @has_copied(old reader, old memory, memory, (old self).written())
 
+    proof stream.next_bytes_are_contiguous(reader.stream)
     from = reader.stream.advance(min(left, @stream.contiguous()))
     proof stream.next_bytes_are_contiguous(@stream)
     to = @stream.advance(from.size)
     proof piece_is_accounted_for(@stream.pieces, to, (old self).written(), @written())
+    proof piece_is_last(@stream.pieces, to.address, to.size, (old self).written(), @written())
     memory.copy_items(from.address, to.address, to.size)
     left -= to.size
   }
