@@ -5,7 +5,7 @@
 
 must only panic explicitly
 
-import ./stream { Piece, Stream, TooShort, address_of }
+import ./stream { Piece, Stream, TooShort, address_of, left_in_piece }
 
 pub type Reader { internal stream: Stream }
 
@@ -19,6 +19,18 @@ pub spec fn Reader.pieces(self) -> List<Piece> { @stream.pieces }
 // How many of their bytes it has read or skipped.
 pub spec fn Reader.passed(self) -> Int { @stream.position }
 
+// Whether it's `count` bytes further on than `before`, in the same buffers.
+pub spec fn Reader.has_moved(self, before: Reader, count: Int) -> Bool {
+  @passed() == before.passed() + count
+    and @pieces() == before.pieces()
+    and @memory_size() == before.memory_size()
+}
+
+// Whether `bytes` are what it has to read next.
+spec fn Reader.starts_with(self, memory: [u8], bytes: [u8]) -> Bool {
+  every i in 0..bytes.size { memory.get(address_of(@pieces(), @passed() + i)) == bytes[i] }
+}
+
 // The size of the memory that the buffers were checked against. Each call requires at least this
 // much.
 pub fn Reader.memory_size(self) -> Size { @stream.memory_size }
@@ -28,8 +40,15 @@ pub fn Reader.memory_size(self) -> Size { @stream.memory_size }
 pub inline fn Reader.next_chunk(edit self, memory: [u8], limit: Size = 1 << 32) -> [u8]? {
   from memory
   require @memory_size() <= memory.size
+  claim (result is none) == ((old self).remaining() == 0 or limit == 0)
+  claim @has_moved(old self, result?.size else 0)
+  claim if result is some(chunk) {
+    chunk.size == min(limit, left_in_piece(@pieces(), (old self).passed()))
+      and (old self).starts_with(memory, chunk)
+  }
 
   if @remaining() == 0 or limit == 0 { return none }
+  proof stream.next_bytes_are_contiguous(@stream)
   piece = @stream.advance(limit)
   memory[piece.address..piece.end()]
 }
@@ -45,6 +64,9 @@ pub inline fn Reader.read(edit self, memory: [u8], edit out: [u8]) fails TooShor
       out[i] == memory[address_of(@stream.pieces, old @stream.position + i)]
     }
   }
+
+  claim @has_moved(old self, if succeeds { out.size } else { 0 })
+  claim if fails { out == old out }
 
   @stream.need(out.size)
   var done = 0
@@ -63,6 +85,8 @@ pub inline fn Reader.read(edit self, memory: [u8], edit out: [u8]) fails TooShor
 
 pub fn Reader.skip(edit self, count: Size) fails TooShort {
   claim terminates
+  claim fails == (count > (old self).remaining())
+  claim @has_moved(old self, if succeeds { count } else { 0 })
 
   @stream.need(count)
   var left = count
@@ -71,6 +95,9 @@ pub fn Reader.skip(edit self, count: Size) fails TooShort {
 
 pub inline fn Reader.byte(edit self, memory: [u8]) -> u8 fails TooShort {
   require @memory_size() <= memory.size
+  claim fails == ((old self).remaining() < 1)
+  claim @has_moved(old self, if succeeds { 1 } else { 0 })
+  claim if succeeds { (old self).starts_with(memory, [result]) }
 
   var bytes = [u8(0); 1]
   @read(memory, edit bytes)
@@ -79,6 +106,9 @@ pub inline fn Reader.byte(edit self, memory: [u8]) -> u8 fails TooShort {
 
 pub inline fn Reader.le16(edit self, memory: [u8]) -> u16 fails TooShort {
   require @memory_size() <= memory.size
+  claim fails == ((old self).remaining() < 2)
+  claim @has_moved(old self, if succeeds { 2 } else { 0 })
+  claim if succeeds { (old self).starts_with(memory, result.le_bytes()) }
 
   var bytes = [u8(0); 2]
   @read(memory, edit bytes)
@@ -87,6 +117,9 @@ pub inline fn Reader.le16(edit self, memory: [u8]) -> u16 fails TooShort {
 
 pub inline fn Reader.le32(edit self, memory: [u8]) -> u32 fails TooShort {
   require @memory_size() <= memory.size
+  claim fails == ((old self).remaining() < 4)
+  claim @has_moved(old self, if succeeds { 4 } else { 0 })
+  claim if succeeds { (old self).starts_with(memory, result.le_bytes()) }
 
   var bytes = [u8(0); 4]
   @read(memory, edit bytes)
@@ -95,6 +128,9 @@ pub inline fn Reader.le32(edit self, memory: [u8]) -> u32 fails TooShort {
 
 pub inline fn Reader.le64(edit self, memory: [u8]) -> u64 fails TooShort {
   require @memory_size() <= memory.size
+  claim fails == ((old self).remaining() < 8)
+  claim @has_moved(old self, if succeeds { 8 } else { 0 })
+  claim if succeeds { (old self).starts_with(memory, result.le_bytes()) }
 
   var bytes = [u8(0); 8]
   @read(memory, edit bytes)

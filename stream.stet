@@ -33,6 +33,13 @@ pub spec fn address_of(pieces: [Piece], n: Int) -> Int {
   if n < total_size(before) { address_of(before, n) } else { last.address + n - total_size(before) }
 }
 
+// How many bytes there are from byte number `n` to the end of its piece.
+pub spec fn left_in_piece(pieces: [Piece], n: Int) -> Int {
+  if pieces.is_empty() { return 0 }
+  before = pieces[..pieces.size - 1]
+  if n < total_size(before) { left_in_piece(before, n) } else { total_size(pieces) - n }
+}
+
 // Makes an empty stream over a memory of this size, which reuses the room in `spare`.
 pub inline fn Stream.new(memory_size: Size, take spare: List<Piece> = []) -> Stream {
   spare.clear()

@@ -17,6 +17,11 @@ pub unique type Writer {
   pub readonly tag: u32,
   pub readonly ring_id: Int,
 } must finish
+  // Nothing that's in guest memory can change which buffers it writes, or whose they are.
+  claim every method {
+    @pieces() == (old self).pieces() and @memory_size() == (old self).memory_size()
+  }
+  claim every method { @tag == old @tag and @ring_id == old @ring_id }
 
 internal fn Writer.new(take stream: Stream, tag: u32, ring_id: Int) -> Writer {
   Writer { stream, tag, ring_id }
@@ -139,9 +144,7 @@ pub fn Writer.copy_from(edit self, edit memory: [u8], edit reader: Reader, count
   claim fails == (count > min((old self).remaining(), (old reader).remaining()))
   claim @written() == (old self).written() + if succeeds { count } else { 0 }
   claim @accounts_for(old memory, memory, (old self).written())
-  claim reader.passed() == (old reader).passed() + if succeeds { count } else { 0 }
-  claim reader.pieces() == (old reader).pieces()
-    and reader.memory_size() == (old reader).memory_size()
+  claim reader.has_moved(old reader, if succeeds { count } else { 0 })
   claim @has_copied(old reader, old memory, memory, (old self).written())
 
   reader.stream.need(count)

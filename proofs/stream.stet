@@ -7,6 +7,8 @@ pub proof fn next_bytes_are_contiguous(stream: Stream) {
     address_of(stream.pieces, n) == stream.next_address() + n - stream.position
   }
 
+  claim stream.contiguous() == left_in_piece(stream.pieces, stream.position)
+
   addresses_in_piece(stream.pieces, stream.index)
 }
 
@@ -14,6 +16,7 @@ proof fn addresses_in_piece(pieces: [Piece], index: Int) {
   require 0 <= index < pieces.size
   claim every n in total_size(pieces[..index])..total_size(pieces[..index + 1]) {
     address_of(pieces, n) == pieces[index].address + n - total_size(pieces[..index])
+      and left_in_piece(pieces, n) == total_size(pieces[..index + 1]) - n
   }
 
   if index < pieces.size - 1 { addresses_in_piece(pieces[..pieces.size - 1], index) }
