@@ -121,7 +121,6 @@ pub inline fn Writer.write(edit self, edit memory: [u8], bytes: [u8]) fails TooS
   claim fails == (bytes.size > (old self).remaining())
   claim @written() == (old self).written() + if succeeds { bytes.size } else { 0 }
   claim @accounts_for(old memory, memory, (old self).written())
-
   claim if succeeds { holds(memory, @pieces(), (old self).written(), bytes) }
 
   spec var filled = 0
