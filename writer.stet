@@ -125,7 +125,6 @@ pub inline fn Writer.write(edit self, edit memory: [u8], bytes: [u8]) fails TooS
 
   spec var filled = 0
   @write_in_place(edit memory, bytes.size, (at, edit chunk) => {
-    invariant 0 <= filled <= bytes.size
     invariant holds(memory, (old self).pieces(), (old self).written(), bytes[..filled])
 
     prove at == filled
@@ -159,7 +158,6 @@ pub fn Writer.copy_from(edit self, edit memory: [u8], edit reader: Reader, count
     from = reader.stream.advance(min(left, @stream.contiguous()))
     proof stream.next_bytes_are_contiguous(@stream)
     to = @stream.advance(from.size)
-    proof piece_is_accounted_for(@stream.pieces, to, (old self).written(), @written())
     proof piece_is_last(@stream.pieces, to.address, to.size, (old self).written(), @written())
     memory.copy_items(from.address, to.address, to.size)
     left -= to.size

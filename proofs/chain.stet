@@ -38,7 +38,6 @@ proof fn path_counts_down(table: [u8], index: Int, steps: Int, limit: Int) {
     path(table, entry, limit).size == path(table, index, steps).size - i
   }
 
-  same_path(table, index, steps, limit)
   if table.load_le16(16 * index + 12) % 2 != 0 {
     path_counts_down(table, table.load_le16(16 * index + 14), steps - 1, limit)
   }
