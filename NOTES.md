@@ -4,6 +4,7 @@
 - **What is "the length limit"?** It could count bytes or descriptors. Both are limited, and the host chooses both numbers.
 - **Does a rejected chain get an answer?** "Rejected before any byte is written" is taken to be about the chain's buffers. After the rejection, the ring gets a completion that says why, with a count of 0, since otherwise the guest would wait forever.
 - **May the guest run during a call?** Guest memory is one slice of bytes that starts at address 0, and Stet lends a slice to one caller at a time. So the guest may change anything between two calls, but not during one, and there are no memory barriers. Memory with holes in it isn't supported.
+- **May the package ask for a grant?** A request can only be told from one that was held across a reset if each `Ring` has an id of its own, and a library has no global counter. So `Ring.new` draws one, and importers have to write `may use Random`. The alternative is for every caller to pass an id, and be trusted never to repeat one.
 
 ## Rules that must always hold
 1. Nothing that a guest puts in its memory can crash the host, hang it, or make it reach outside that memory.

@@ -91,16 +91,32 @@ Flag 1 means that the chain goes on at `next`, and flag 2 that the buffer is wri
 | 8 `bad_table` | an indirect table's size is 0, or isn't a multiple of 16 |
 
 ## What's proved
-- Whatever is in guest memory, the ring and its cursors stay inside it, and their arithmetic doesn't overflow, short of 2^63 posts. `next`, `read`, `skip`, `write` and `copy_from` always end.
-- `next` and `complete` write nothing outside the ring. A rejected post is answered there, with its tag, its fault and a count of 0.
-- Following the links in one table succeeds exactly when they end, inside the table and the limit on buffers. So a loop never does. A copied chain passes its check exactly when its buffers are in memory, have known flags, can't write to the ring and fit the byte limit.
-- `read` returns the stream's next bytes. `write` and `copy_from` change only bytes of the stream that they count, and count exactly as many as they were asked to write.
-- `complete` adds one completion, with the request's tag and its writer's count.
-- A notification is given exactly when the threshold has been reached, and hadn't been at the last one.
+Each of these is about one call, whatever is in guest memory.
 
-The compiler refuses a program that copies a request, drops one or completes one twice. A cursor holds its own list of addresses, and is never given a descriptor again.
+**Safety**
+- The ring and its cursors stay inside guest memory, and their arithmetic doesn't overflow, short of 2^63 posts. `next`, `read`, `skip`, `write` and `copy_from` always end.
+- `Ring.new` succeeds exactly when the ring's size is allowed and it lies in memory.
+- `next` and `complete` write only the host's counters and the one completion that they add. No writer that `next` returns has a buffer that overlaps its ring.
 
-**Only tested,** against a plain host with a guest that scribbles on its ring (tests/), and by examples: that the copy has the guest's descriptors and goes on into indirect tables, that the streams have those buffers in order, which fault is named, which values are written, what `next_chunk`, `skip` and the number readers do, and when `next` returns none or fails. That `write_in_place` counts all it changes is proved only for this package's own closures. The stand-in guest is only tested.
+**Chains**
+- `next` returns none exactly when no post is waiting, and fails exactly when the guest's count doesn't fit the ring. Otherwise it takes the oldest post.
+- It accepts that post exactly when the chain is good: its links stay in their table and end within `max_buffers`, any indirect table is whole descriptors in memory, and its buffers are in memory, have known flags, can't write to the ring and fit `max_bytes`. Links that loop never count as ending.
+- An accepted request has the post's tag. Its reader and its writer start at the first of the chain's readable and writable buffers, and have all that aren't empty, in order.
+- A rejected post is answered at once, with its tag, the code of the fault that `next` returns, which isn't 0, and a count of 0.
+
+**Cursors**
+- No call changes which buffers a cursor has, or a writer's tag. So changing a descriptor later has no effect.
+- `read`, `byte`, `le16`, `le32` and `le64` return the stream's next bytes, and move past just those, as `skip` does. `next_chunk` returns all that's left of the current buffer, up to any limit that you give it.
+- `write` stores your bytes in the stream's next bytes, and `copy_from` stores the reader's. They change no other byte, and count exactly as many as they were asked to write. Where writable buffers overlap, the later byte wins. The proof leaves out the value of a copied byte whose source the same call had already overwritten.
+- The calls in those two items, apart from `next_chunk`, fail exactly when a cursor has too little left. They then move nothing and write nothing.
+
+**Answers**
+- `complete` adds one completion, with the request's tag, your status and its writer's count.
+- A notification is given exactly when the threshold has been reached, and hadn't been at the last one. `next` and `complete` don't use one up.
+
+**Refused by the compiler:** a program that copies a request, drops one, completes one twice, or makes or retags a writer. test/misuse.sh tries each of those.
+
+**Only tested,** against a plain host with a guest that scribbles on its ring (tests/), and by examples: which fault is named, the default `Limits`, the order of a completion's bytes, the values that the proof of `copy_from` leaves out, and whole runs of calls. `write_in_place` is proved only for this package's own closures, such as the one that `write` gives it. The stand-in guest is only tested. test/sizes.stet moves chunks of up to 8 MiB through the built code, and test/largest.stet runs the largest ring and chains.
 
 **Checked at run time,** with a panic: that the memory hasn't shrunk, that each chunk `write_in_place` lends is in it, and that a request is completed on the `Ring` that it came from, and not on one that replaced it or on another guest's. That goes by a random 63-bit id. Nothing detects a call that's given the wrong guest's memory.
 
