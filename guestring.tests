@@ -44,6 +44,21 @@ test "a request completes with its tag, its status and the count that was writte
   expect driver.collect(memory) is none and memory[599..607].utf8() == ".he.llo."
 }
 
+data DiskError {}
+
+test "a device that fails before it has written anything completes with a count of 0" {
+  var (memory, driver, ring) = start()
+  driver.post(edit memory, 1, 0, [writable(400, 512)])
+  var request = ring.accept(edit memory)
+  expect request.writer.write_in_place(edit memory, 512, (_, edit _chunk) => {
+    fail DiskError {}
+  }) fails DiskError {}
+
+  ring.complete(edit memory, request)
+  expect memory[400..].all(byte => byte == '.')
+  expect driver.collect(memory) == Completion { tag: 1, written: 0 }
+}
+
 test "requests complete in any order" {
   var (memory, driver, ring) = start()
   var held = List<Request>()
