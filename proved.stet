@@ -2,6 +2,7 @@
 
 import ./reader { Reader }
 import ./stream { left_in_piece }
+import ./writer { Writer, holds }
 
 // The default limit never cuts a buffer short, even one of 4 GiB, which is too large for a test.
 pub fn default_chunk_size(edit reader: Reader, memory: [u8]) -> Size {
@@ -9,4 +10,26 @@ pub fn default_chunk_size(edit reader: Reader, memory: [u8]) -> Size {
   claim result == left_in_piece(reader.pieces(), (old reader).passed())
 
   reader.next_chunk(memory)?.size else 0
+}
+
+data SourceFailed {}
+
+// A device's source of bytes may give out anywhere, as a disk or a socket does. The guest is told
+// of just the bytes that it was given.
+pub fn fill_from(edit writer: Writer, edit memory: [u8], count: Size, source: [u8]) {
+  require writer.memory_size() <= memory.size, count <= writer.remaining()
+  spec start = (old writer).written()
+  claim writer.written() <= start + source.size
+    and holds(memory, writer.pieces(), start, source[..writer.written() - start])
+  claim writer.accounts_for(old memory, memory, start)
+
+  spec var filled = 0
+  writer.write_in_place(edit memory, count, (at, edit chunk) => {
+    invariant holds(memory, (old writer).pieces(), start, source[..filled])
+
+    prove at == filled
+    if chunk.size > source.size - at { fail SourceFailed {} }
+    chunk.copy_from(source[at..at + chunk.size])
+    spec filled += chunk.size
+  }) catch _ {}
 }

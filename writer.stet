@@ -43,7 +43,7 @@ pub spec fn Writer.pieces(self) -> List<Piece> { @stream.pieces }
 pub fn Writer.memory_size(self) -> Size { @stream.memory_size }
 
 // Whether each byte that differs between two memories is one that was written since `start`.
-spec fn Writer.accounts_for(self, before: [u8], after: [u8], start: Int) -> Bool {
+internal spec fn Writer.accounts_for(self, before: [u8], after: [u8], start: Int) -> Bool {
   before.size == after.size and every at in 0..after.size {
     after[at] == before[at] or is_among(@stream.pieces, start, @stream.position, at)
   }
@@ -65,7 +65,7 @@ spec fn last_at(pieces: [Piece], start: Int, end: Int, at: Int) -> Int? {
 }
 
 // Whether `memory` holds `bytes`, as the stream's bytes from `start` on.
-spec fn holds(memory: [u8], pieces: [Piece], start: Int, bytes: [u8]) -> Bool {
+internal spec fn holds(memory: [u8], pieces: [Piece], start: Int, bytes: [u8]) -> Bool {
   every at in 0..memory.size {
     if last_at(pieces, start, start + bytes.size, at) is some(n) { memory[at] == bytes[n - start] }
   }

@@ -2,7 +2,7 @@
 // guest keeps rewriting its descriptors and counters, and the two must agree on every byte.
 
 import random { Rng }
-import ../guestring { Limits, Request, Ring, ring_after }
+import ../guestring { Limits, Request, Ring, TooShort, ring_after }
 import ../layout { Layout }
 import ./model { Chain, Host, chunk_size, load, put, store }
 
@@ -160,6 +160,25 @@ fn World.write(edit self, which: Int, count: Size) {
   expected.written += count
 }
 
+data SourceFailed {}
+
+// The device's source may give out before it has `count` bytes.
+fn World.write_in_place(edit self, which: Int, count: Size) {
+  edit expected = @expected[which]
+  source = @rng.bytes(@rng.below(count + 4))
+  var given = 0
+  @requests[which].writer.write_in_place(edit @memory, count, (at, edit chunk) => {
+    if chunk.size > source.size - at { fail SourceFailed {} }
+    chunk.copy_from(source[at..at + chunk.size])
+    given += chunk.size
+  }) catch e {
+    expect (e is TooShort(_)) == (count > expected.chain.writable.size)
+  }
+
+  store(edit @expected_memory, edit expected.chain.writable, source[..given])
+  expected.written += given
+}
+
 // The reader may be another request's, and its buffers may overlap the writer's.
 fn World.copy_from(edit self, from: Int, to: Int, count: Size) {
   var reader = @requests[from].reader, sources = @expected[from].chain.readable
@@ -192,7 +211,7 @@ fn World.complete(edit self, which: Int) {
 
 fn World.step(edit self) {
   held = @requests.size
-  match @rng.below(16) {
+  match @rng.below(18) {
     0 | 1 => @scribble()
     2 => expect @ring.take_notification(@memory) == @host.take_notification(@expected_memory)
     3 if held > 0 => @complete(@rng.below(held))
@@ -201,6 +220,7 @@ fn World.step(edit self) {
     9 if held > 0 => @skip(@rng.below(held), @rng.below(4))
     10 if held > 0 => @next_chunk(@rng.below(held), @rng.below(16))
     11 | 12 if held > 0 => @copy_from(@rng.below(held), @rng.below(held), @rng.below(16))
+    13 | 14 if held > 0 => @write_in_place(@rng.below(held), @rng.below(16))
     else => @next()
   }
 }
