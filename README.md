@@ -59,7 +59,7 @@ Guest memory is one slice, whose indexes are the guest's addresses. Pass the sam
 | `ring.in_flight()` | Counts the requests that you still have to complete. |
 | `reader.next_chunk(memory, limit)` | Borrows the next contiguous bytes, without copying them. |
 | `reader.read`, `byte`, `le16`, `le32`, `le64`, `skip` | Copy out or pass over the next bytes, wherever the buffers split them. |
-| `writer.write_in_place(edit memory, count, fill)` | Lends you the next `count` bytes to fill, a chunk at a time. All that's lent counts as written. |
+| `writer.write_in_place(edit memory, count, fill)` | Lends you up to `count` bytes to fill, a chunk at a time, and returns how many you wrote. `fill(offset, edit chunk)` returns how many it wrote at the chunk's start, and a short count ends the call. If it fails, none of that chunk counts, so report a partial write by its count. |
 | `writer.write`, `copy_from` | Write your bytes, or move some straight from a reader. |
 | `remaining()`, `writer.written()`, `writer.tag`, `writer.ring_id` | Say where a cursor is, which post it's for, and the `id` of the ring that it came from. |
 
@@ -109,6 +109,7 @@ Each of these is about one call, whatever is in guest memory.
 - `read`, `byte`, `le16`, `le32` and `le64` return the stream's next bytes, and move past just those, as `skip` does. `next_chunk` returns all that's left of the current buffer, up to any limit that you give it.
 - `write` stores your bytes in the stream's next bytes, and `copy_from` stores the reader's. They change no other byte, and count exactly as many as they were asked to write. Where writable buffers overlap, the later byte wins. The proof leaves out the value of a copied byte whose source the same call had already overwritten.
 - The calls in those two items, apart from `next_chunk`, fail exactly when a cursor has too little left. They then move nothing and write nothing.
+- If `write_in_place` is filled from a source that gives out at any byte, and `fill` says so by a short count or by failing before it writes to a chunk, the count is exactly what the source gave. The stream holds those bytes, and no other byte changes.
 
 **Answers**
 - `complete` adds one completion, with the request's tag, your status and its writer's count.
@@ -116,9 +117,9 @@ Each of these is about one call, whatever is in guest memory.
 
 **Refused by the compiler:** a program that copies a request, drops one, completes one twice, or makes or retags a writer. test/misuse.sh tries each of those.
 
-**Only tested,** against a plain host with a guest that scribbles on its ring (tests/), and by examples: which fault is named, the default `Limits`, the order of a completion's bytes, the values that the proof of `copy_from` leaves out, and whole runs of calls. `write_in_place` is proved only for this package's own closures, such as the one that `write` gives it. The stand-in guest is only tested. test/sizes.stet moves chunks of up to 8 MiB through the built code, and test/largest.stet runs the largest ring and chains.
+**Only tested,** against a plain host with a guest that scribbles on its ring (tests/), and by examples: which fault is named, the default `Limits`, the order of a completion's bytes, the values that the proof of `copy_from` leaves out, and whole runs of calls. `write_in_place` is proved only for this package's own closures, and takes your `fill` at its word for how much it wrote. The stand-in guest is only tested. test/sizes.stet moves chunks of up to 8 MiB through the built code, and test/largest.stet runs the largest ring and chains.
 
-**Checked at run time,** with a panic: that the memory hasn't shrunk, that each chunk `write_in_place` lends is in it, and that a request is completed on the `Ring` that it came from, and not on one that replaced it or on another guest's. That goes by a random 63-bit id. Nothing detects a call that's given the wrong guest's memory.
+**Checked at run time,** with a panic: that the memory hasn't shrunk, that each chunk `write_in_place` lends is in it, that `fill` counts no more than its chunk, and that a request is completed on the `Ring` that it came from, and not on one that replaced it or on another guest's. That goes by a random 63-bit id. Nothing detects a call that's given the wrong guest's memory.
 
 ## Speed
 Once its lists have grown, a ring doesn't allocate. bench/main.stet times the host's whole share of a request, with the data in the cache. These are from one x86-64 core:

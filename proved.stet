@@ -14,22 +14,32 @@ pub fn default_chunk_size(edit reader: Reader, memory: [u8]) -> Size {
 
 data SourceFailed {}
 
-// A device's source of bytes may give out anywhere, as a disk or a socket does. The guest is told
-// of just the bytes that it was given.
-pub fn fill_from(edit writer: Writer, edit memory: [u8], count: Size, source: [u8]) {
+// A device's source of bytes may give out anywhere, as a disk or a socket does, and then either
+// fail or come up short. The guest is told of just the bytes that it was given.
+pub fn fill_from(
+  edit writer: Writer,
+  edit memory: [u8],
+  count: Size,
+  source: [u8],
+  may_fail: Bool,
+) {
   require writer.memory_size() <= memory.size, count <= writer.remaining()
   spec start = (old writer).written()
-  claim writer.written() <= start + source.size
-    and holds(memory, writer.pieces(), start, source[..writer.written() - start])
+  claim writer.written() == start + min(count, source.size)
+  claim holds(memory, writer.pieces(), start, source[..min(count, source.size)])
   claim writer.accounts_for(old memory, memory, start)
 
   spec var filled = 0
-  writer.write_in_place(edit memory, count, (at, edit chunk) => {
+  _ = writer.write_in_place(edit memory, count, (at, edit chunk) => {
     invariant holds(memory, (old writer).pieces(), start, source[..filled])
 
     prove at == filled
-    if chunk.size > source.size - at { fail SourceFailed {} }
-    chunk.copy_from(source[at..at + chunk.size])
-    spec filled += chunk.size
-  }) catch _ {}
+    size = min(chunk.size, source.size - at)
+    if size == 0 and may_fail { fail SourceFailed {} }
+    chunk[..size].copy_from(source[at..at + size])
+    spec filled += size
+    size
+  }) catch _ {
+    0
+  }
 }

@@ -68,7 +68,14 @@ pub inline fn Stream.contiguous(self) -> u32 {
 
 pub spec fn Stream.next_address(self) -> Int { (@pieces.get(@index)?.address else 0) + @offset }
 
-// Moves past as many of the next `limit` bytes as lie in one piece, and returns where they are.
+// Finds as many of the next `limit` bytes as lie in one piece.
+pub inline fn Stream.peek(self, limit: Size) -> Piece {
+  require @position < @size
+
+  Piece { address: @pieces[@index].address + @offset, size: u32(min(Int(@contiguous()), limit)) }
+}
+
+// Moves past the bytes that `peek` finds, and returns where they are.
 pub inline fn Stream.advance(edit self, limit: Size) -> Piece {
   require @position < @size
   claim result.address + result.size <= @memory_size
@@ -77,9 +84,8 @@ pub inline fn Stream.advance(edit self, limit: Size) -> Piece {
   claim @pieces == old @pieces and @size == old @size and @memory_size == old @memory_size
   claim result.address == (old self).next_address() and result.size <= (old self).contiguous()
 
-  left = @contiguous()
-  taken = Piece { address: @pieces[@index].address + @offset, size: u32(min(Int(left), limit)) }
-  if taken.size == left {
+  taken = @peek(limit)
+  if taken.size == @contiguous() {
     @index += 1
     @offset = 0
   } else {

@@ -44,9 +44,13 @@ pub fn Writer.memory_size(self) -> Size { @stream.memory_size }
 
 // Whether each byte that differs between two memories is one that was written since `start`.
 internal spec fn Writer.accounts_for(self, before: [u8], after: [u8], start: Int) -> Bool {
-  before.size == after.size and every at in 0..after.size {
-    after[at] == before[at] or is_among(@stream.pieces, start, @stream.position, at)
-  }
+  only_changed(before, after, @pieces(), start, @written())
+}
+
+// Whether each byte that differs is one of the stream's, from `start` to `end`.
+spec fn only_changed(before: [u8], after: [u8], pieces: [Piece], start: Int, end: Int) -> Bool {
+  before.size == after.size
+    and every at in 0..after.size { after[at] == before[at] or is_among(pieces, start, end, at) }
 }
 
 // Whether one of the stream's bytes from `start` to `end` lies at this address.
@@ -82,36 +86,48 @@ spec fn Writer.has_copied(self, source: Reader, before: [u8], after: [u8], start
   }
 }
 
-// Lends `fill` the next `count` bytes of the guest's buffers, a chunk at a time, along with each
-// chunk's offset in those bytes. A chunk counts as written once it's lent, even if `fill` fails.
+// Lends `fill` up to `count` of the guest's next bytes, a chunk at a time, along with each chunk's
+// offset in those bytes. `fill` returns how many bytes it wrote at the start of the chunk, and only
+// those are counted. If that isn't all of it, the call ends there. Returns the total.
+//
+// A `fill` that fails is taken to have written nothing, and the chunks before it stay counted.
 pub inline fn Writer.write_in_place<E>(
   edit self,
   edit memory: [u8],
   count: Size,
-  fill: fn(Size, edit [u8]) fails E,
-) fails TooShort | E {
+  fill: fn(Size, edit [u8]) -> Size fails E,
+) -> Size fails TooShort | E {
   require @memory_size() <= memory.size
-  claim if succeeds { @written() == (old self).written() + count }
-  claim @accounts_for(old memory, memory, (old self).written())
+  spec start = (old self).written()
+  claim start <= @written() <= start + count
+  claim if succeeds { @written() == start + result }
+  claim only_changed(old memory, memory, @pieces(), start, start + count)
 
   @stream.need(count)
   var done = 0
   while done < count {
-    invariant @written() == (old self).written() + done
+    invariant @written() == start + done
+    invariant only_changed(old memory, memory, @pieces(), start, start + done)
 
     proof stream.next_bytes_are_contiguous(@stream)
-    piece = @stream.advance(count - done)
-    proof piece_is_accounted_for(@stream.pieces, piece, (old self).written(), @written())
-    proof piece_is_last(@stream.pieces, piece.address, piece.size, (old self).written(), @written())
+    lent = @stream.peek(count - done)
+    proof piece_is_accounted_for(@stream.pieces, lent, start, @written() + lent.size)
 
     // A generic function's guards can't rely on claims. `write` proves that this never panics.
-    if piece.end() > memory.size {
+    if lent.end() > memory.size {
       panic("a piece is in the memory that it was checked against")
     }
 
-    fill(done, edit memory[piece.address..piece.end()])
-    done += piece.size
+    filled = fill(done, edit memory[lent.address..lent.end()])
+    if filled > lent.size { panic("`fill` counted more bytes than its chunk has") }
+    piece = @stream.advance(filled)
+    proof piece_is_accounted_for(@stream.pieces, piece, start, @written())
+    proof piece_is_last(@stream.pieces, piece.address, piece.size, start, @written())
+    done += filled
+    if filled < lent.size { break }
   }
+
+  done
 }
 
 pub inline fn Writer.write(edit self, edit memory: [u8], bytes: [u8]) fails TooShort {
@@ -124,12 +140,13 @@ pub inline fn Writer.write(edit self, edit memory: [u8], bytes: [u8]) fails TooS
   claim if succeeds { holds(memory, @pieces(), (old self).written(), bytes) }
 
   spec var filled = 0
-  @write_in_place(edit memory, bytes.size, (at, edit chunk) => {
+  _ = @write_in_place(edit memory, bytes.size, (at, edit chunk) => {
     invariant holds(memory, (old self).pieces(), (old self).written(), bytes[..filled])
 
     prove at == filled
     chunk.copy_from(bytes[at..at + chunk.size])
     spec filled += chunk.size
+    chunk.size
   })
 }
 

@@ -1,3 +1,5 @@
+import sim
+import tasks
 import ./helpers { stream_of }
 
 fn dots(count: Size) -> List<u8> { List.filled(count, u8('.')) }
@@ -34,16 +36,43 @@ test "a write that doesn't fit writes nothing" {
 
 data DiskError {}
 
-test "if filling fails, the count covers what was lent and no more" {
+test "if filling fails, the count covers the chunks before that one" {
   var memory = dots(9)
   written = written_by([(0, 2), (3, 2), (6, 2)], (edit writer) => {
     expect writer.write_in_place(edit memory, 6, (at, edit chunk) => {
+      if at > 2 { fail DiskError {} }
       chunk.fill('0' + u8(at))
-      if at > 0 { fail DiskError {} }
+      chunk.size
     }) fails DiskError {}
   })
 
   expect memory.utf8() == "00.22...." and written == 4
+}
+
+test "a short fill ends the call, and the next write carries on after it" {
+  var memory = dots(9)
+  written = written_by([(0, 2), (3, 2), (6, 2)], (edit writer) => {
+    total = writer.write_in_place(edit memory, 6, (at, edit chunk) => {
+      size = if at == 0 { 2 } else { 1 }
+      chunk[..size].fill('0' + u8(at))
+      size
+    })
+
+    expect total == 3
+    writer.write(edit memory, "ab")
+  })
+
+  expect memory.utf8() == "00.2a.b.." and written == 5
+}
+
+test "a fill can't count more bytes than it was lent" {
+  sim.allow_panics(1)
+  expect tasks.isolated(() => {
+    var memory = dots(9)
+    written_by([(0, 4)], (edit writer) => {
+      _ = writer.write_in_place(edit memory, 2, (_, edit _chunk) => 3)
+    })
+  }) fails tasks.StopReport { .. }
 }
 
 test "a copy crosses the buffers on both sides" {

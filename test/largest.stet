@@ -64,7 +64,10 @@ fn longest_chain() {
   driver.post(edit memory, 1, 0, List.filled(slots - 1, buffer) + [table])
   var request = accept(edit ring, edit memory)
   total = (2 * slots - 1) << 16
-  request.writer.write_in_place(edit memory, total, (_, edit chunk) => chunk.fill(7)) catch e {
+  _ = request.writer.write_in_place(edit memory, total, (_, edit chunk) => {
+    chunk.fill(7)
+    chunk.size
+  }) catch e {
     panic("{e}")
   }
 

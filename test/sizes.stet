@@ -15,10 +15,13 @@ type Transfer = write | write_in_place | copy_from | read | next_chunk
 fn echo(edit request: Request, edit memory: [u8], payload: [u8], transfer: Transfer) {
   match transfer {
     :write => request.writer.write(edit memory, payload)
-    :write_in_place => request.writer.write_in_place(
+    :write_in_place => _ = request.writer.write_in_place(
       edit memory,
       payload.size,
-      (at, edit chunk) => { chunk.copy_from(payload[at..at + chunk.size]) },
+      (at, edit chunk) => {
+        chunk.copy_from(payload[at..at + chunk.size])
+        chunk.size
+      },
     )
     :copy_from => request.writer.copy_from(edit memory, edit request.reader, payload.size)
     :read => {

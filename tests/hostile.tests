@@ -162,19 +162,24 @@ fn World.write(edit self, which: Int, count: Size) {
 
 data SourceFailed {}
 
-// The device's source may give out before it has `count` bytes.
+// The device's source may give out before it has `count` bytes, and then fails or comes up short.
 fn World.write_in_place(edit self, which: Int, count: Size) {
   edit expected = @expected[which]
   source = @rng.bytes(@rng.below(count + 4))
-  var given = 0
-  @requests[which].writer.write_in_place(edit @memory, count, (at, edit chunk) => {
-    if chunk.size > source.size - at { fail SourceFailed {} }
-    chunk.copy_from(source[at..at + chunk.size])
-    given += chunk.size
+  may_fail = @rng.chance(0.5)
+  given = min(count, source.size)
+  total = @requests[which].writer.write_in_place(edit @memory, count, (at, edit chunk) => {
+    size = min(chunk.size, source.size - at)
+    if size == 0 and may_fail { fail SourceFailed {} }
+    chunk[..size].copy_from(source[at..at + size])
+    size
   }) catch e {
     expect (e is TooShort(_)) == (count > expected.chain.writable.size)
+    if e is TooShort(_) { return }
+    given
   }
 
+  expect total == given and count <= expected.chain.writable.size
   store(edit @expected_memory, edit expected.chain.writable, source[..given])
   expected.written += given
 }
