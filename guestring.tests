@@ -165,6 +165,17 @@ test "by default a ring may have 1024 slots" {
   expect Ring.new(memory, 0, 2048) fails :too_many_slots
 }
 
+test "a loop in a huge indirect table costs no more than the longest good chain" {
+  var (memory, driver, _) = start()
+  var ring = Ring.new(memory, 0, 4, Limits { max_buffers: 0xffff_ffff })
+  memory.grow_to(1000 + (4 << 20), 0)
+  Descriptor { address: 0, size: 0, flags: layout.more, next: 0 }.store(edit memory, 1000)
+  table = Descriptor { address: 1000, size: 4 << 20, flags: layout.indirect }
+  driver.post(edit memory, 1, 0, [table])
+  expect ring.rejection(edit memory) == :loops
+  expect ring.copied.size <= 1 << 16
+}
+
 // Posts and completes `count` requests.
 fn Ring.run(edit self, edit memory: [u8], edit driver: Guest, count: Size) {
   for _ in 0..count {
