@@ -38,6 +38,9 @@ pub fn copy_chain(
   claim succeeds == (buffers_of(memory, ring, head, max_buffers) is not none)
   claim if succeeds { buffers_of(memory, ring, head, max_buffers) == chain }
 
+  // Whatever the limit, a bad chain costs no more room than the longest that links can make.
+  claim chain.size <= min(max_buffers, ring.slots - 1 + 65536)
+
   chain.clear()
   copy_links(memory[ring.descriptors_at()..ring.posts_at()], head, max_buffers, edit chain)
 
