@@ -6,7 +6,7 @@ must only panic explicitly
 
 part proofs/chain
 
-import ./layout { Descriptor, Layout, descriptor_size }
+import ./layout { Descriptor, Layout, descriptor_size, max_entries }
 import ./stream { Piece, Stream }
 
 // Why a chain was rejected. The guest finds the code in its completion.
@@ -57,18 +57,19 @@ pub fn copy_chain(
 // Appends the descriptors that are linked from `first` in one table.
 inline fn copy_links(table: [u8], first: u32, max_buffers: Size, edit chain: List<Descriptor>)
     fails Fault {
+  proved require first < max_entries or table.size <= max_entries * descriptor_size
   spec room = max_buffers - old chain.size
 
   claim succeeds == ends_within(table, first, room)
   claim if succeeds { chain == old chain + links(table, first, room) }
   claim if succeeds { old chain.size < chain.size <= max_buffers }
 
-  entries = table.size / descriptor_size
+  entries = min(table.size / descriptor_size, max_entries)
   start = chain.size
   var index = first
 
-  // A chain with more descriptors than its table has must have used one twice.
-  proof ends_within_its_table(table, first, room)
+  // A chain with more descriptors than its links can reach must have used one twice.
+  proof ends_within_its_reach(table, first, room, entries)
   for step in 0..min(entries, max_buffers - start) {
     invariant ends_within(table, first, room) == ends_within(table, index, room - step)
     invariant ends_within(table, first, entries) == ends_within(table, index, entries - step)

@@ -8,8 +8,10 @@ pub module
 
 must only panic explicitly
 
-// A descriptor's link has 16 bits, so a larger table would have entries that no link could reach.
-pub type SlotCount = Int where 1 <= it <= 1 << 16 and it.is_power_of_two()
+// A descriptor's link has 16 bits, so it can only reach this many entries of a table.
+internal const max_entries = 1 << 16
+
+pub type SlotCount = Int where 1 <= it <= max_entries and it.is_power_of_two()
 
 pub const descriptor_size = 16
 const post_size = 8

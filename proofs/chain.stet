@@ -1,19 +1,25 @@
 part of chain
 
-// Links that end never use an entry twice, so stopping at the table's size refuses no good chain.
-proof fn ends_within_its_table(table: [u8], index: Int, steps: Int) {
-  claim if ends_within(table, index, steps) { ends_within(table, index, table.size / 16) }
+// Links that end never use an entry twice, so stopping at the number of entries that they can reach
+// refuses no good chain.
+proof fn ends_within_its_reach(table: [u8], index: Int, steps: Int, reach: Int) {
+  require reach == min(table.size / 16, 65536), index < 65536 or reach == table.size / 16
+  claim if ends_within(table, index, steps) { ends_within(table, index, reach) }
 
   if ends_within(table, index, steps) {
     path_is_distinct(table, index, steps)
-    pigeonhole_in_range(path(table, index, steps), entry => entry, 0, table.size / 16)
-    same_path(table, index, steps, table.size / 16)
+    pigeonhole_in_range(path(table, index, steps), entry => entry, 0, reach)
+    same_path(table, index, steps, reach)
   }
 }
 
 // The indexes of the entries that `links` passes through.
 spec fn path(table: [u8], index: Int, steps: Int) -> List<Int> {
   claim every entry in result { 0 <= entry < table.size / 16 }
+  claim if index < 65536 {
+    every entry in result { entry < 65536 }
+  }
+
   claim result.size <= max(steps, 0)
 
   if steps <= 0 or index < 0 or 16 * index + 16 > table.size { return [] }
