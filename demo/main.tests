@@ -17,3 +17,27 @@ test "the demo answers all four posts, and interrupts the guest once" {
     `guest: my buffers hold ["sector 2", "sec", "tor 0"]`,
   ]
 }
+
+// Has the host answer a batch of posts, which are each good or not, and counts its interrupts.
+fn interrupts_for(are_good: [Bool], threshold: u32) -> Size {
+  var memory = List.filled(4096, u8(0))
+  var driver = Guest.new(edit memory, Layout { address: 0, slots: 8 })
+  var ring = Ring.new(memory, 0, 8), stdout = FakeStdout.new()
+  for i, is_good in are_good {
+    answer = writable(if is_good { 2000 } else { 4090 }, 8)
+    driver.post(edit memory, u32(i), u16(2 * i), [readable(1000, 4), answer])
+  }
+
+  driver.notify_after(edit memory, threshold)
+  with Console = edit stdout {
+    var queue = List<Request>()
+    take_posts(edit ring, edit memory, edit queue) catch e { panic("{e}") }
+    serve(edit ring, edit memory, queue)
+  }
+
+  stdout.out.utf8_lossy().count("interrupting")
+}
+
+test "a guest that's waiting for a rejected post is interrupted" {
+  expect interrupts_for([false], 1) == 1
+}
