@@ -41,3 +41,11 @@ fn interrupts_for(are_good: [Bool], threshold: u32) -> Size {
 test "a guest that's waiting for a rejected post is interrupted" {
   expect interrupts_for([false], 1) == 1
 }
+
+test "any mix of good and bad posts gives one interrupt if it reaches the threshold, or else none" {
+  count = each(0..=4)
+  good_bits = each(0..(1 << count))
+  threshold = each(1..=5)
+  are_good = List.filled_by(count, i => (good_bits >> i) % 2 == 1)
+  expect interrupts_for(are_good, u32(threshold)) == if threshold <= count { 1 } else { 0 }
+}
