@@ -19,12 +19,20 @@ fn read_sector(edit request: Request, edit memory: [u8]) {
   request.writer.write(edit memory, sector)
 }
 
+// This follows every answer, whether it's a completion or a rejection.
+fn interrupt_if_due(edit ring: Ring, memory: [u8]) {
+  if ring.take_notification(memory) { Console.print("host: interrupting the guest") }
+}
+
 // The host runs this when the guest says that it has posted. It fails if the ring is broken.
 fn take_posts(edit ring: Ring, edit memory: [u8], edit queue: List<Request>) {
   while ring.next(edit memory) is some(arrival) {
     match take arrival {
       :accepted(request) => queue.push(request)
-      :rejected(fault) => Console.print("host: rejected a post, since {fault}")
+      :rejected(fault) => {
+        Console.print("host: rejected a post, since {fault}")
+        interrupt_if_due(edit ring, memory)
+      }
     }
   }
 }
@@ -36,7 +44,7 @@ fn serve(edit ring: Ring, edit memory: [u8], take queue: List<Request>) {
     read_sector(edit request, edit memory) catch _ { status = bad_request }
     Console.print("host: finished request {request.writer.tag}")
     ring.complete(edit memory, request, status)
-    if ring.take_notification(memory) { Console.print("host: interrupting the guest") }
+    interrupt_if_due(edit ring, memory)
   }
 
   queue.drop_empty()
