@@ -106,6 +106,7 @@ Each of these is about one call, whatever is in guest memory.
 
 **Cursors**
 - No call changes which buffers a cursor has, or a writer's tag. So changing a descriptor later has no effect.
+- `remaining()` is the size of a cursor's buffers, less what it has passed.
 - `read`, `byte`, `le16`, `le32` and `le64` return the stream's next bytes, and move past just those, as `skip` does. `next_chunk` returns all that's left of the current buffer, up to any limit that you give it.
 - `write` stores your bytes in the stream's next bytes, and `copy_from` stores the reader's. They change no other byte, and count exactly as many as they were asked to write. Where writable buffers overlap, the later byte wins. The proof leaves out the value of a copied byte whose source the same call had already overwritten.
 - The calls in those two items, apart from `next_chunk`, fail exactly when a cursor has too little left. They then move nothing and write nothing.

@@ -11,7 +11,11 @@ pub type Reader { internal stream: Stream }
 
 internal fn Reader.new(take stream: Stream) -> Reader { Reader { stream } }
 
-pub fn Reader.remaining(self) -> Size { @stream.remaining() }
+pub fn Reader.remaining(self) -> Size {
+  claim result == @pieces().sum(piece => piece.size) - @passed()
+
+  @stream.remaining()
+}
 
 // The stretches of guest memory that it reads, from first to last.
 pub spec fn Reader.pieces(self) -> List<Piece> { @stream.pieces }

@@ -33,7 +33,12 @@ internal fn Writer.finish(take self) -> Stream {
 }
 
 pub fn Writer.written(self) -> Size { @stream.position }
-pub fn Writer.remaining(self) -> Size { @stream.remaining() }
+
+pub fn Writer.remaining(self) -> Size {
+  claim result == @pieces().sum(piece => piece.size) - @written()
+
+  @stream.remaining()
+}
 
 // The stretches of guest memory that it writes, from first to last.
 pub spec fn Writer.pieces(self) -> List<Piece> { @stream.pieces }
