@@ -113,12 +113,12 @@ Each of these is about one call, whatever is in guest memory.
 - If `write_in_place` is filled from a source that gives out at any byte, and `fill` says so by a short count or by failing before it writes to a chunk, the count is exactly what the source gave. The stream holds those bytes, and no other byte changes.
 
 **Answers**
-- `complete` adds one completion, with the request's tag, your status and its writer's count.
+- `complete` adds one completion, with the request's tag, your status and its writer's count, at the offsets above.
 - A notification is given exactly when the threshold has been reached, and hadn't been at the last one. `next` and `complete` don't use one up.
 
 **Refused by the compiler:** a program that copies a request, drops one, completes one twice, or makes or retags a writer. test/misuse.sh tries each of those.
 
-**Only tested,** against a plain host with a guest that scribbles on its ring (tests/), and by examples: which fault is named, the default `Limits`, the order of a completion's bytes, the values that the proof of `copy_from` leaves out, and whole runs of calls. `write_in_place` is proved only for this package's own closures, and takes your `fill` at its word for how much it wrote. The stand-in guest is only tested. test/sizes.stet moves chunks of up to 8 MiB through the built code, and test/largest.stet runs the largest ring and chains.
+**Only tested,** against a plain host with a guest that scribbles on its ring (tests/), and by examples: which fault is named, the default `Limits`, the values that the proof of `copy_from` leaves out, and whole runs of calls. `write_in_place` is proved only for this package's own closures, and takes your `fill` at its word for how much it wrote. The stand-in guest is only tested. test/sizes.stet moves chunks of up to 8 MiB through the built code, and test/largest.stet runs the largest ring and chains.
 
 **Checked at run time,** with a panic: that the memory hasn't shrunk, that each chunk `write_in_place` lends is in it, that `fill` counts no more than its chunk, and that a request is completed on the `Ring` that it came from, and not on one that replaced it or on another guest's. That goes by a random 63-bit id. Nothing detects a call that's given the wrong guest's memory.
 

@@ -286,7 +286,11 @@ spec fn Ring.answer_at(self, number: Int) -> Int {
 
 // Whether completion `number` is the last one, and the guest can see it.
 spec fn Ring.has_answered(self, memory: [u8], number: Int, answer: Completion) -> Bool {
+  at = @answer_at(number)
   @completed == number + 1
     and memory.load_le32(@layout.address + 68) == @completed % (1 << 32)
-    and Completion.load(memory, @answer_at(number)) == answer
+    and memory.load_le32(at) == answer.tag
+    and memory.load_le16(at + 4) == answer.fault
+    and memory.load_le16(at + 6) == answer.status
+    and memory.load_le64(at + 8) == answer.written
 }
