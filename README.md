@@ -91,7 +91,7 @@ Flag 1 means that the chain goes on at `next`, and flag 2 that the buffer is wri
 | 8 `bad_table` | an indirect table's size is 0, or isn't a multiple of 16 |
 
 ## What's proved
-Each of these is about one call, whatever is in guest memory.
+These hold whatever is in guest memory. Each is about one call, unless it names several.
 
 **Safety**
 - The ring and its cursors stay inside guest memory, and their arithmetic doesn't overflow, short of 2^63 posts. `next`, `read`, `skip`, `write` and `copy_from` always end.
@@ -114,6 +114,7 @@ Each of these is about one call, whatever is in guest memory.
 
 **Answers**
 - `complete` adds one completion, with the request's tag, your status and its writer's count, at the offsets above.
+- Taking a post, writing a reply and completing it straight away never panics. With other calls in between, that's only tested.
 - A notification is given exactly when the threshold has been reached, and hadn't been at the last one. `next` and `complete` don't use one up.
 
 **Refused by the compiler:** a program that copies a request, drops one, completes one twice, or makes or retags a writer. test/misuse.sh tries each of those.

@@ -1,5 +1,6 @@
-// Claims about a call as its caller writes it.
+// Claims about calls as their caller writes them.
 
+import ./guestring { BadPostCount, Ring }
 import ./reader { Reader }
 import ./stream { left_in_piece }
 import ./writer { Writer, holds }
@@ -41,5 +42,23 @@ pub fn fill_from(
     size
   }) catch _ {
     0
+  }
+}
+
+// A device takes a post, writes a reply if there's room, and completes it. No post can make that
+// panic, so neither later call requires anything of a request that `next` doesn't give it.
+pub fn serve_one(edit ring: Ring, edit memory: [u8], reply: [u8], status: u16) fails BadPostCount {
+  require ring.layout.end() <= memory.size, ring.taken < Int.max_value()
+  claim never panics
+  claim ring.in_flight() == (old ring).in_flight()
+
+  arrival = ring.next(edit memory) else return
+  match take arrival {
+    :accepted(accepted) => {
+      var request = accepted
+      request.writer.write(edit memory, reply) catch _ {}
+      ring.complete(edit memory, request, status)
+    }
+    :rejected(_) => {}
   }
 }
