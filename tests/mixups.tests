@@ -40,3 +40,10 @@ test "a request can't be completed on a ring at another address" { expect_refusa
 test "a request from before a reset can't be completed on the new ring, even if the tags match" {
   expect_refusal(0, each(u32(99), 7))
 }
+
+test "rings get ids that differ, from the whole range" {
+  memory = List.filled(1000, u8(0))
+  var ids = Set<Int>()
+  for _ in 0..1000 { ids.add(Ring.new(memory, 0, 4).id) }
+  expect ids.size == 1000 and ids.any(id => id >= 1 << 62)
+}
