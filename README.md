@@ -78,7 +78,7 @@ A ring of N slots takes 128 + 40N bytes, where N is a power of two up to 65536. 
 | 128 + 16N | guest | N posts: u32 tag, u32 index of the first descriptor |
 | 128 + 24N | host | N completions: u32 tag, u16 fault, u16 status, u64 bytes written |
 
-Flag 1 means that the chain goes on at `next`, and flag 2 that the buffer is writable. Flag 4, alone, means that the descriptor names an indirect table, and the chain goes on at that table's entry 0. A guest may have at most N posts whose completions it hasn't read.
+Flag 1 means that the chain goes on at `next`, and flag 2 that the buffer is writable. Flag 4, alone, means that the descriptor names an indirect table, and the chain goes on at that table's entry 0. A guest may have at most N posts whose completions it hasn't read. After it sets a threshold, it has to read the count of completions again before it sleeps, since one that has already been reached may get no new notification.
 
 | Fault | The chain was rejected because |
 |-|-|
