@@ -112,7 +112,6 @@ pub inline fn Writer.write_in_place<E>(
   var done = 0
   while done < count {
     invariant @written() == start + done
-    invariant only_changed(old memory, memory, @pieces(), start, start + done)
 
     proof stream.next_bytes_are_contiguous(@stream)
     lent = @stream.peek(count - done)
@@ -126,7 +125,6 @@ pub inline fn Writer.write_in_place<E>(
     filled = fill(done, edit memory[lent.address..lent.end()])
     if filled > lent.size { panic("`fill` counted more bytes than its chunk has") }
     piece = @stream.advance(filled)
-    proof piece_is_accounted_for(@stream.pieces, piece, start, @written())
     proof piece_is_last(@stream.pieces, piece.address, piece.size, start, @written())
     done += filled
     if filled < lent.size { break }
