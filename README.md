@@ -95,6 +95,7 @@ These hold whatever is in guest memory. Each is about one call, unless it names 
 
 **Safety**
 - The ring and its cursors stay inside guest memory, and their arithmetic doesn't overflow, short of 2^63 posts. `next`, `read`, `skip`, `write` and `copy_from` always end.
+- The private copy of a chain, good or bad, has at most `max_buffers` descriptors, and fewer than 2^17.
 - `Ring.new` succeeds exactly when the ring's size is allowed and it lies in memory.
 - `next` and `complete` write only the host's counters and the one completion that they add. No writer that `next` returns has a buffer that overlaps its ring.
 
@@ -110,7 +111,7 @@ These hold whatever is in guest memory. Each is about one call, unless it names 
 - `read`, `byte`, `le16`, `le32` and `le64` return the stream's next bytes, and move past just those, as `skip` does. `next_chunk` returns all that's left of the current buffer, up to any limit that you give it.
 - `write` stores your bytes in the stream's next bytes, and `copy_from` stores the reader's. They change no other byte, and count exactly as many as they were asked to write. Where writable buffers overlap, the later byte wins. The proof leaves out the value of a copied byte whose source the same call had already overwritten.
 - The calls in those two items, apart from `next_chunk`, fail exactly when a cursor has too little left. They then move nothing and write nothing.
-- If `write_in_place` is filled from a source that gives out at any byte, and `fill` says so by a short count or by failing before it writes to a chunk, the count is exactly what the source gave. The stream holds those bytes, and no other byte changes.
+- With the `fill` in proved.stet, whose source may give out at any byte, `write_in_place` counts exactly what the source gave, whether it then fails or comes up short. The stream holds those bytes, and no other byte changes.
 
 **Answers**
 - `complete` adds one completion, with the request's tag, your status and its writer's count, at the offsets above.
@@ -121,7 +122,7 @@ These hold whatever is in guest memory. Each is about one call, unless it names 
 
 **Only tested,** against a plain host with a guest that scribbles on its ring (tests/), and by examples: which fault is named, the default `Limits`, the values that the proof of `copy_from` leaves out, and whole runs of calls. `write_in_place` is proved only for this package's own closures, and takes your `fill` at its word for how much it wrote. The stand-in guest is only tested. test/sizes.stet moves chunks of up to 8 MiB through the built code, and test/largest.stet runs the largest ring and chains.
 
-**Checked at run time,** with a panic: that the memory hasn't shrunk, that each chunk `write_in_place` lends is in it, that `fill` counts no more than its chunk, and that a request is completed on the `Ring` that it came from, and not on one that replaced it or on another guest's. That goes by a random 63-bit id. Nothing detects a call that's given the wrong guest's memory.
+**Checked at run time,** with a panic: that the memory still holds the ring, and hasn't shrunk since a cursor's request was accepted, that each chunk `write_in_place` lends is in it, that `fill` counts no more than its chunk, and that a request is completed on the `Ring` that it came from, and not on one that replaced it or on another guest's. That goes by a random 63-bit id. Nothing detects a call that's given the wrong guest's memory.
 
 ## Speed
 Once its lists have grown, a ring doesn't allocate. bench/main.stet times the host's whole share of a request, with the data in the cache. These are from one x86-64 core:
