@@ -25,6 +25,17 @@ Fault is Shown {
   fn text(self) -> Text { @message }
 }
 
+// Some of the guest's addresses. It may be empty, or reach past the end of memory.
+pub data Stretch { address: u64, size: u64 }
+
+// Whether it has any of the addresses from `start` up to `end`. Its own end may not fit in 64 bits.
+internal inline fn Stretch.overlaps(self, start: Int, end: Int) -> Bool {
+  require 0 <= start <= end
+
+  first = max(@address, u64(start))
+  first < u64(end) and first - @address < @size
+}
+
 // Replaces `chain` with a copy of the descriptors that start at `head`. If they end in an indirect
 // table, the table's descriptors take the place of the one that names it.
 pub fn copy_chain(
@@ -228,4 +239,14 @@ spec fn is_good(buffer: Descriptor, memory_size: Int, ring: Layout) -> Bool {
     or end <= ring.address
     or buffer.address >= ring.address + 128 + 40 * ring.slots
   buffer.flags < 4 and end <= memory_size and (buffer.flags < 2 or misses_ring)
+}
+
+// Whether none of the `size` bytes at `address` is in one of the stretches.
+pub spec fn misses_all(address: Int, size: Int, stretches: [Stretch]) -> Bool {
+  every stretch in stretches {
+    size == 0
+      or stretch.size == 0
+      or address + size <= stretch.address
+      or address >= stretch.address + stretch.size
+  }
 }

@@ -21,6 +21,7 @@ pub type Reader = reader.Reader
 pub type Writer = writer.Writer
 pub type TooShort = stream.TooShort
 pub type Piece = stream.Piece
+pub type Stretch = chain.Stretch
 
 // What one guest may ask of the host. `max_buffers` and `max_bytes` are for each chain, and count
 // both directions together. A ring may come to hold 32 * max_slots * max_buffers bytes of copies,
@@ -42,6 +43,7 @@ pub unique type Ring {
   pub readonly id: Int,
   pub readonly layout: Layout,
   pub readonly limits: Limits,
+  pub readonly protected: List<Stretch> = [],
   pub readonly taken: Int = 0,
   pub readonly completed: Int = 0,
   pub readonly announced: Int = 0,
@@ -50,6 +52,8 @@ pub unique type Ring {
   copied: List<Descriptor> = [],
   spare: List<List<Piece>> = [],
 } where 0 <= announced <= completed <= taken, taken - completed <= layout.slots
+  // So the ring's own counters and completions never land in a protected stretch.
+  claim chain.misses_all(@layout.address, 128 + 40 * @layout.slots, @protected)
 
 pub type SetupError = bad_slot_count | too_many_slots | outside_memory
 
@@ -73,6 +77,15 @@ BadPostCount is Shown {
   }
 }
 
+// A ring can't protect a stretch that it has to write itself.
+pub data OverlapsRing { stretch: Stretch }
+
+OverlapsRing is Shown {
+  fn text(self) -> Text {
+    "the {@stretch.size} bytes at {@stretch.address} can't be protected, since they overlap the ring"
+  }
+}
+
 // Attaches to a ring that the guest has cleared. `address` and `slots` may come from the guest.
 pub fn Ring.new(memory: [u8], address: u64, slots: u32, limits: Limits = Limits {}) -> Ring
     fails SetupError uses Random {
@@ -84,6 +97,7 @@ pub fn Ring.new(memory: [u8], address: u64, slots: u32, limits: Limits = Limits 
     result.layout.address == address
       and result.layout.slots == slots
       and result.limits == limits
+      and result.protected.is_empty()
       and result.taken == 0
   }
 
@@ -93,6 +107,28 @@ pub fn Ring.new(memory: [u8], address: u64, slots: u32, limits: Limits = Limits 
   layout = Layout { address: Int(address), slots: slot_count }
   if layout.end() > memory.size { fail :outside_memory }
   Ring { id: Random.below(Int.max_value()), layout, limits }
+}
+
+// The stretch that the ring takes up, for the guest's other rings to protect.
+pub fn Ring.place(self) -> Stretch {
+  claim result.address == @layout.address and result.size == 128 + 40 * @layout.slots
+
+  Stretch { address: u64(@layout.address), size: u64(@layout.end() - @layout.address) }
+}
+
+// Replaces the list of stretches that no writable buffer may overlap. Requests that were already
+// accepted keep their buffers. The stretches may come from the guest, and a failure changes
+// nothing.
+pub fn Ring.protect(edit self, stretches: [Stretch]) fails OverlapsRing {
+  claim succeeds == chain.misses_all(@layout.address, 128 + 40 * @layout.slots, stretches)
+  claim @protected == if succeeds { stretches } else { old @protected }
+  claim identical(self, Ring { ..old self, protected: @protected })
+
+  for stretch in stretches {
+    if stretch.overlaps(@layout.address, @layout.end()) { fail OverlapsRing { stretch } }
+  }
+
+  @protected = stretches
 }
 
 // How many requests have been accepted and not completed.
@@ -146,13 +182,16 @@ pub fn Ring.next(edit self, edit memory: [u8]) -> Arrival? fails BadPostCount {
       and request.writer.pieces() == chain.pieces_of(all, is_writable: true)
   }
 
-  // Whatever the guest posts, no cursor leaves its memory, and no device can write to the ring.
+  // Whatever the guest posts, no cursor leaves its memory, and no device can write to the ring or
+  // to a protected stretch.
   claim if succeeds and result is some(:accepted(request)) {
     request.reader.memory_size() == memory.size
       and request.writer.memory_size() == memory.size
       and request.reader.pieces().all(piece => piece.address + piece.size <= memory.size)
       and request.writer.pieces().all(piece => piece.address + piece.size <= memory.size)
       and request.writer.pieces().all(piece => misses(piece, @layout))
+      and request.writer.pieces()
+        .all(piece => chain.misses_all(piece.address, piece.size, @protected))
   }
 
   posted = memory.load_le32(@layout.posted_at())
@@ -261,7 +300,10 @@ spec fn same_except(before: [u8], after: [u8], a: Int, a_size: Int, b: Int, b_si
 }
 
 spec fn Ring.keeps_setup(self, before: Ring) -> Bool {
-  @id == before.id and @layout == before.layout and @limits == before.limits
+  @id == before.id
+    and @layout == before.layout
+    and @limits == before.limits
+    and @protected == before.protected
 }
 
 spec fn misses(piece: Piece, ring: Layout) -> Bool {

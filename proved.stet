@@ -52,6 +52,13 @@ pub fn serve_one(edit ring: Ring, edit memory: [u8], reply: [u8], status: u16) f
   claim never panics
   claim ring.in_flight() == (old ring).in_flight()
 
+  // Nor can any post make it change a protected byte, such as one of another ring's.
+  claim every stretch in old ring.protected {
+    every at in 0..memory.size {
+      if stretch.address <= at < stretch.address + stretch.size { memory[at] == (old memory)[at] }
+    }
+  }
+
   arrival = ring.next(edit memory) else return
   match take arrival {
     :accepted(accepted) => {

@@ -2,7 +2,7 @@
 // guest keeps rewriting its descriptors and counters, and the two must agree on every byte.
 
 import random { Rng }
-import ../guestring { Limits, Request, Ring, TooShort, ring_after }
+import ../guestring { Limits, Request, Ring, Stretch, TooShort, ring_after }
 import ../layout { Layout }
 import ./model { Chain, Host, chunk_size, load, put, store }
 
@@ -85,6 +85,25 @@ fn World.scribble(edit self) {
   @poke(ring_at, 4, @mostly(@host.taken + @rng.below(slots + 1), [0, 1 << 31]))
   @poke(ring_at + 4, 4, max(@host.completed + @rng.between(-3, 4), 0))
   @poke(ring_at + 64, 8, @rng.next())
+}
+
+// Most stretches are small, and lie where the buffers do.
+fn World.protect(edit self) {
+  var stretches = List<(i128, i128)>()
+  for _ in 0..@rng.below(4) {
+    usual = if @rng.chance(0.7) { @rng.between(650, 910) } else { @rng.below(700) }
+    address = @mostly(usual, [0, 1 << 32, (1 << 64) - 1])
+    stretches.push((address, @mostly(@rng.below(30), [0, 1 << 32, (1 << 64) - 1])))
+  }
+
+  is_allowed = @host.protect(stretches)
+  given = stretches.map(((address, size)) => Stretch { address: u64(address), size: u64(size) })
+  @ring.protect(given) catch _ {
+    expect not is_allowed
+    return
+  }
+
+  expect is_allowed
 }
 
 fn World.next(edit self) {
@@ -216,7 +235,7 @@ fn World.complete(edit self, which: Int) {
 
 fn World.step(edit self) {
   held = @requests.size
-  match @rng.below(18) {
+  match @rng.below(19) {
     0 | 1 => @scribble()
     2 => expect @ring.take_notification(@memory) == @host.take_notification(@expected_memory)
     3 if held > 0 => @complete(@rng.below(held))
@@ -226,6 +245,7 @@ fn World.step(edit self) {
     10 if held > 0 => @next_chunk(@rng.below(held), @rng.below(16))
     11 | 12 if held > 0 => @copy_from(@rng.below(held), @rng.below(held), @rng.below(16))
     13 | 14 if held > 0 => @write_in_place(@rng.below(held), @rng.below(16))
+    18 => @protect()
     else => @next()
   }
 }

@@ -14,6 +14,8 @@ pub data Host {
   taken: Int,
   completed: Int,
   announced: Int,
+  // Each is an address and a size.
+  protected: List<(i128, i128)> = [],
 }
 
 const wrap = 1 << 32
@@ -62,6 +64,20 @@ pub fn Host.take_post(edit self, memory: [u8]) -> (Int, Int) {
 
 pub fn Host.publish_taken(self, edit memory: [u8]) { put(edit memory, @address + 64, 4, @taken) }
 
+// Returns false if it refuses the list.
+pub fn Host.protect(edit self, stretches: [(i128, i128)]) -> Bool {
+  for byte in @address..@address + 128 + 40 * @slots {
+    if is_in(stretches, byte) { return false }
+  }
+
+  @protected = stretches
+  true
+}
+
+fn is_in(stretches: [(i128, i128)], byte: Int) -> Bool {
+  stretches.any(((address, size)) => address <= byte < address + size)
+}
+
 pub fn Host.walk(self, memory: [u8], head: Int) -> Chain fails Rejected {
   var chain = Chain {}
   for buffer, (address, size, flags) in @buffers(memory, head) {
@@ -73,6 +89,7 @@ pub fn Host.walk(self, memory: [u8], head: Int) -> Chain fails Rejected {
         chain.readable.push(Byte { address: byte, buffer })
       } else {
         if @address <= byte < @address + 128 + 40 * @slots { fail Rejected { code: 6 } }
+        if is_in(@protected, byte) { fail Rejected { code: 6 } }
         chain.writable.push(Byte { address: byte, buffer })
       }
     }
