@@ -9,20 +9,23 @@
 - **What should a reset do to requests in flight?** There's no way to cancel one. A host that keeps the old `Ring` can complete it after the guest has cleared the ring, and the new driver then sees an answer that it never asked for. The alternative is a `reset` that uses up the old ring and its requests, and writes nothing.
 - **May a reader outlive its request?** A `Reader` can be copied, so that a device can look ahead. A copy still works after `complete`, and reads whatever the guest has put there since. The alternative is a reader that can't be copied or taken out of its request.
 - **Should a chain whose readable and writable buffers overlap be rejected?** It's accepted, so that a guest can work in place. If the writable bytes start partway through the readable ones, what `copy_from` gives depends on how they're split: "abcd" may arrive as "abab". Only that guest's own data is affected.
-- **Should a buffer be kept off the guest's other rings?** A ring only knows its own place. So a device's write for one ring can post on another, and a host that polls both until they're idle can't count on stopping. The alternative is for the host to list the stretches that no buffer may write.
 
 ## Rules that must always hold
-1. Nothing that a guest puts in its memory can crash the host, hang it, or make it reach outside that memory.
+1. Nothing that a guest puts in its memory can crash the host, hang it, or make it reach outside that memory. Where a guest has several rings, that relies on the host having each ring protect the others.
 2. A chain that loops, leaves guest memory or is too long is rejected, and none of its buffers is written. A good chain is accepted.
 3. Once a request is accepted, changing its descriptors has no effect on it.
 4. A device reads the readable buffers and writes the writable ones, in the chain's order, and touches nothing else.
 5. Each accepted request completes once, on the `Ring` that accepted it, in whatever order the device likes, with the exact count of bytes written.
 6. The guest isn't notified before its threshold is reached, and is notified once it is.
+7. No request that's taken while a stretch is protected can write a byte of that stretch. A ring always protects its own place.
+8. Protecting and closing cost nothing to a host that does neither: they don't change its answers, or slow it down.
 
 ## Other rules
 - Readable and writable buffers may come in any order, and may overlap each other.
 - An empty buffer counts toward `max_buffers`, and its address can't be past the end of memory. An indirect table counts toward neither limit.
 - If a chain has several faults, one in its links or its indirect table is named before one in a buffer, and an earlier buffer's before a later one's. A loop that doesn't close within `max_buffers` is named `too_many_buffers`.
+- A buffer with several faults is named for the first of its flags, leaving memory, passing `max_bytes`, and overlapping the ring or a protected stretch.
+- A protected stretch that reaches past the end of memory covers what's added there later. One that reaches past 2^64 doesn't wrap around.
 - The host never looks at a tag, so two posts may share one.
 - A rejection's completion counts toward the threshold.
 - A threshold stands for the count nearest to the host's, so it can be up to 2^31 ahead. One that's set after it was passed still gets a notification, unless one has been given since. A cleared ring's threshold of 0 asks for none until the count wraps.

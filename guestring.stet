@@ -173,7 +173,8 @@ pub fn Ring.next(edit self, edit memory: [u8]) -> Arrival? fails BadPostCount {
   spec buffers = (old self).next_buffers(old memory)
   claim if succeeds and result is some(arrival) {
     (arrival is :accepted(_))
-      == (buffers is some(all) and chain.are_allowed(all, memory.size, @layout, @limits.max_bytes))
+      == (buffers is some(all)
+        and chain.are_allowed(all, memory.size, @layout, @protected, @limits.max_bytes))
   }
 
   claim if succeeds and result is some(:accepted(request)) {
@@ -270,7 +271,15 @@ inline fn Ring.load_chain(
   edit writable: Stream,
 ) fails Fault {
   chain.copy_chain(memory, @layout, head, @limits.max_buffers, edit @copied)
-  chain.check_chain(@copied, memory.size, @layout, @limits.max_bytes, edit readable, edit writable)
+
+  // The literal [] gives a ring that protects nothing a loop of its own, with no test of the list.
+  // That test would cost a chain of small buffers about 8%.
+  (size, max_bytes) = (memory.size, @limits.max_bytes)
+  if @protected.is_empty() {
+    chain.check_chain(@copied, size, @layout, [], max_bytes, edit readable, edit writable)
+  } else {
+    chain.check_chain(@copied, size, @layout, @protected, max_bytes, edit readable, edit writable)
+  }
 }
 
 inline fn Ring.mark_taken(edit self, edit memory: [u8]) {

@@ -63,6 +63,7 @@ pub fn serve_one(edit ring: Ring, edit memory: [u8], reply: [u8], status: u16) f
   match take arrival {
     :accepted(accepted) => {
       var request = accepted
+      proof stream.bytes_are_in_pieces(request.writer.pieces())
       request.writer.write(edit memory, reply) catch _ {}
       ring.complete(edit memory, request, status)
     }
