@@ -53,6 +53,8 @@ Guest memory is one slice, whose indexes are the guest's addresses. Pass the sam
 | Call | What it does |
 |-|-|
 | `Ring.new(memory, address, slots, limits)` | Attaches to a ring, or fails with a `SetupError`. By default, `Limits` allows a ring 1024 slots, and a chain 1024 buffers and 16 MiB. |
+| `ring.protect(stretches)` | Replaces the list of stretches that no writable buffer may overlap. It fails with `OverlapsRing`, and keeps the old list, if one overlaps this ring. |
+| `ring.place()` | Returns the `Stretch { address, size }` that the ring takes up. |
 | `ring.next(edit memory)` | Takes the oldest post, and returns `:accepted(request)`, `:rejected(fault)` or none. A rejected post has already been answered. It fails with `BadPostCount` if the guest's count is impossible. |
 | `ring.complete(edit memory, request, status)` | Answers a request, with the count that its writer kept. |
 | `ring.take_notification(memory)` | Says whether to interrupt the guest. Call it after each batch of the two above. |
@@ -64,6 +66,25 @@ Guest memory is one slice, whose indexes are the guest's addresses. Pass the sam
 | `remaining()`, `writer.written()`, `writer.tag`, `writer.ring_id` | Say where a cursor is, which post it's for, and the `id` of the ring that it came from. |
 
 A cursor that's asked for more than it has left fails with `TooShort`, and changes nothing. Only descriptors are copied, so a payload can change between two reads: check your own copy of a field.
+
+## A guest with several rings
+A ring only knows its own place. So **have each ring protect all the others before you take a post.** Otherwise the guest can aim a reply on one ring at another's count of posts, and keep you busy for as long as it likes.
+
+```stet
+// The guest chose both addresses. This fails if the rings overlap, and then you mustn't serve them.
+fn attach(memory: [u8], a_address: u64, b_address: u64) -> (Ring, Ring) {
+  var a = Ring.new(memory, a_address, 8), b = Ring.new(memory, b_address, 8)
+  a.protect([b.place()])
+  b.protect([a.place()])
+  (a, b)
+}
+```
+
+List the rings of the guest's other devices too, and anything else that no device should write. A ring starts with an empty list, and always protects its own place.
+
+- You can give a new list at any time. Requests that were already accepted keep their buffers.
+- Empty buffers, readable buffers and indirect tables may lie in a protected stretch.
+- Stretches may overlap each other, or reach past the end of memory. An empty one protects nothing.
 
 ## The ring
 A ring of N slots takes 128 + 40N bytes, where N is a power of two up to 65536. The guest clears it before use. Numbers are little-endian, and the counters wrap at 2^32. Post number n and completion number n are each in slot n % N.
@@ -86,7 +107,7 @@ Flag 1 means that the chain goes on at `next`, and flag 2 that the buffer is wri
 | 2 `bad_link` | its head or a link is outside its table |
 | 3 `too_many_buffers`, 4 `too_many_bytes` | it's over a limit |
 | 5 `outside_memory` | a buffer or an indirect table leaves guest memory |
-| 6 `overwrites_ring` | a writable buffer overlaps this ring |
+| 6 `overwrites_ring` | a writable buffer overlaps this ring, or a stretch that it protects |
 | 7 `bad_flags` | a flag is unknown, or flag 4 isn't alone, or is in an indirect table |
 | 8 `bad_table` | an indirect table's size is 0, or isn't a multiple of 16 |
 
@@ -97,11 +118,13 @@ These hold whatever is in guest memory. Each is about one call, unless it names 
 - The ring and its cursors stay inside guest memory, and their arithmetic doesn't overflow, short of 2^63 posts. `next`, `read`, `skip`, `write` and `copy_from` always end.
 - The private copy of a chain, good or bad, has at most `max_buffers` descriptors, and fewer than 2^17.
 - `Ring.new` succeeds exactly when the ring's size is allowed and it lies in memory.
-- `next` and `complete` write only the host's counters and the one completion that they add. No writer that `next` returns has a buffer that overlaps its ring.
+- `next` and `complete` write only the host's counters and the one completion that they add. No writer that `next` returns has a buffer that overlaps its ring, or a stretch that the ring protects at the time.
+- `protect` succeeds exactly when no stretch overlaps the ring, and changes nothing but the list. Only a `protect` that succeeds changes that. `place()` is just the ring's bytes.
+- Taking a post, writing a reply with `write` and completing it changes no protected byte.
 
 **Chains**
 - `next` returns none exactly when no post is waiting, and fails exactly when the guest's count doesn't fit the ring. Otherwise it takes the oldest post.
-- It accepts that post exactly when the chain is good: its links stay in their table and end within `max_buffers`, any indirect table is whole descriptors in memory, and its buffers are in memory, have known flags, can't write to the ring and fit `max_bytes`. Links that loop never count as ending.
+- It accepts that post exactly when the chain is good: its links stay in their table and end within `max_buffers`, any indirect table is whole descriptors in memory, and its buffers are in memory, have known flags, can't write to the ring or a protected stretch, and fit `max_bytes`. Links that loop never count as ending.
 - An accepted request has the post's tag. Its reader and its writer start at the first of the chain's readable and writable buffers, and have all that aren't empty, in order.
 - A rejected post is answered at once, with its tag, the code of the fault that `next` returns, which isn't 0, and a count of 0.
 
@@ -133,3 +156,5 @@ Once its lists have grown, a ring doesn't allocate. bench/main.stet times the ho
 | A header and 16 of 32 bytes, indirect | 200 ns |
 | A header and 16 of 4096 bytes, indirect | 2.4 µs |
 | A loop, rejected at the default limit | 3.1 µs |
+
+Those rings protect nothing. One that does compares each writable buffer with every stretch, so list rings that lie side by side as one stretch.
