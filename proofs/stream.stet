@@ -25,7 +25,9 @@ proof fn addresses_in_piece(pieces: [Piece], index: Int) {
 // Each of a stream's bytes lies in one of its pieces.
 pub proof fn bytes_are_in_pieces(pieces: [Piece]) {
   claim every n in 0..pieces.sum(piece => piece.size) {
-    any piece in pieces { piece.address <= address_of(pieces, n) < piece.address + piece.size }
+    any piece in pieces {
+      piece.address <= address_of(pieces, n) < piece.address + piece.size
+    }
   }
 
   if pieces.size > 0 { bytes_are_in_pieces(pieces[..pieces.size - 1]) }
