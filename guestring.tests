@@ -126,6 +126,17 @@ test "a chain may use memory that was added after the ring was made" {
   expect memory[1998..].utf8() == "ok"
 }
 
+test "a guest that has rebooted gets no answer to a request from before" {
+  var (memory, driver, ring) = start()
+  driver.post(edit memory, 7, 0, [writable(500, 4)])
+  request = ring.accept(edit memory)
+  driver = Guest.new(edit memory, small)
+
+  // This is the only way to be rid of it.
+  ring.complete(edit memory, request)
+  expect driver.collect(memory) is none
+}
+
 test "a ring has to be a power of two in size, and in memory" {
   memory = List.filled(1000, u8(0))
   expect Ring.new(memory, 712, 4, Limits { max_slots: 4 }) succeeds
