@@ -233,6 +233,19 @@ fn World.complete(edit self, which: Int) {
   @host.answer(edit @expected_memory, expected.tag, 0, status, expected.written)
 }
 
+// The guest reboots and clears its ring, with any number of requests at any stage.
+fn World.reboot(edit self) {
+  for at in ring_at..ring_at + 128 + 40 * @host.slots { @poke(at, 1, 0) }
+  fresh = Ring.new(@memory, ring_at, u32(@host.slots), @ring.limits) catch e { panic("{e}") }
+  while @requests.size > 0 {
+    @ring.complete(edit @memory, @requests.remove(@rng.below(@requests.size)))
+  }
+
+  @ring = fresh
+  @host.reset()
+  @expected.clear()
+}
+
 fn World.step(edit self) {
   held = @requests.size
   match @rng.below(19) {
@@ -253,8 +266,9 @@ fn World.step(edit self) {
 // Returns the outcomes that the run's posts had.
 fn run(seed: Int) -> Set<Int> {
   var world = World.new(seed)
-  for _ in 0..400 {
-    world.step()
+  for step in 0..500 {
+    // This comes late, since a new ring's counters are far from wrapping.
+    if step == 400 { world.reboot() } else { world.step() }
     expect world.memory == world.expected_memory and world.ring.in_flight() == world.expected.size
     for i, expected in world.expected {
       expect world.requests[i].reader.remaining() == expected.chain.readable.size

@@ -133,6 +133,11 @@ pub fn Host.answer(edit self, edit memory: [u8], tag: Int, fault: Int, status: I
   put(edit memory, @address + 68, 4, @completed)
 }
 
+// Starts again on a cleared ring. What was in flight is forgotten, and memory isn't touched.
+pub fn Host.reset(edit self) {
+  self = Host { ..self, taken: 0, completed: 0, announced: 0, protected: [] }
+}
+
 // Only right for runs of fewer than 2^31 completions.
 pub fn Host.take_notification(edit self, memory: [u8]) -> Bool {
   for count in @announced + 1..=@completed {
