@@ -6,7 +6,6 @@
 - **May the guest run during a call?** Guest memory is one slice of bytes that starts at address 0, and Stet lends a slice to one caller at a time. So the guest may change anything between two calls, but not during one, and there are no memory barriers. Memory with holes in it isn't supported.
 - **May the package ask for a grant?** A request can only be told from one that was held across a reset if each `Ring` has an id of its own, and a library has no global counter. So `Ring.new` draws one, and importers have to write `may use Random`. The alternative is for every caller to pass an id, and be trusted never to repeat one.
 - **Should a ring be tied to its guest's memory?** Each call takes a plain slice, so a host with several guests can pass the wrong one, and then writes one guest's answer into another's memory with no error. `copy_from` can't move bytes between two guests either. The alternative is a memory type with an id, which every call would take and check.
-- **What should a reset do to requests in flight?** There's no way to cancel one. A host that keeps the old `Ring` can complete it after the guest has cleared the ring, and the new driver then sees an answer that it never asked for. The alternative is a `reset` that uses up the old ring and its requests, and writes nothing.
 - **May a reader outlive its request?** A `Reader` can be copied, so that a device can look ahead. A copy still works after `complete`, and reads whatever the guest has put there since. The alternative is a reader that can't be copied or taken out of its request.
 - **Should a chain whose readable and writable buffers overlap be rejected?** It's accepted, so that a guest can work in place. If the writable bytes start partway through the readable ones, what `copy_from` gives depends on how they're split: "abcd" may arrive as "abab". Only that guest's own data is affected.
 
@@ -15,7 +14,7 @@
 2. A chain that loops, leaves guest memory or is too long is rejected, and none of its buffers is written. A good chain is accepted.
 3. Once a request is accepted, changing its descriptors has no effect on it.
 4. A device reads the readable buffers and writes the writable ones, in the chain's order, and touches nothing else.
-5. Each accepted request completes once, on the `Ring` that accepted it, in whatever order the device likes, with the exact count of bytes written.
+5. Each accepted request completes once, on the `Ring` that accepted it, in whatever order the device likes, with the exact count of bytes written. The one exception is a request that's given up when its ring is closed. No request is both completed and given up.
 6. The guest isn't notified before its threshold is reached, and is notified once it is.
 7. No request that's taken while a stretch is protected can write a byte of that stretch. A ring always protects its own place.
 8. Protecting and closing cost nothing to a host that does neither: they don't change its answers, or slow it down.
@@ -30,4 +29,4 @@
 - A rejection's completion counts toward the threshold.
 - A threshold stands for the count nearest to the host's, so it can be up to 2^31 ahead. One that's set after it was passed still gets a notification, unless one has been given since. A cleared ring's threshold of 0 asks for none until the count wraps.
 - `BadPostCount` doesn't disable the ring. Requests in flight can still complete, and `next` works again if the guest mends its count.
-- To reset a device, complete what's in flight, and then make a new `Ring`. The new one panics if it's given a request from the old one.
+- Closing a ring leaves posts that weren't taken unanswered, and drops a notification that was due but not taken.

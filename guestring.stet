@@ -1,7 +1,8 @@
 // The host side of a request ring that's shared with an untrusted guest.
 //
 // `Ring.next` takes a posted chain, and checks a private copy of it. The device uses the request's
-// reader and writer, and passes it to `Ring.complete`, at once or after later ones.
+// reader and writer, and passes it to `Ring.complete`, at once or after later ones. On a reset,
+// `Ring.close` gives up the requests that are left.
 //
 // Guest memory is one slice, whose indexes are the guest's addresses. Pass the same guest's memory
 // to every call. It may grow, but not shrink.
@@ -28,7 +29,8 @@ pub type Stretch = chain.Stretch
 // with `max_buffers` rounded up to a power of two.
 pub data Limits { max_slots: Size = 1024, max_buffers: Size = 1024, max_bytes: Size = 1 << 24 }
 
-// A chain that was accepted. It can't be copied or dropped, and only `Ring.complete` uses it up.
+// A chain that was accepted. It can't be copied or dropped, and only `Ring.complete` or
+// `Ring.close` uses it up.
 pub unique type Request { pub reader: Reader, pub writer: Writer }
 
 // A rejected chain has already been answered, so it's only reported for the host's log.
@@ -252,6 +254,18 @@ pub fn Ring.take_notification(edit self, memory: [u8]) -> Bool {
   is_due = 0 <= passed_by < @completed - @announced
   if is_due { @announced = @completed }
   is_due
+}
+
+// Gives up a ring and all of its requests in flight, in any order. It isn't given the guest's
+// memory, so it can't answer any of them.
+pub fn Ring.close(take self, take requests: List<Request>) {
+  // Requests can't be copied, so this many of its own are all of them.
+  require requests.size == @in_flight(), requests.all(request => request.writer.ring_id == @id)
+
+  for request in take requests {
+    Request { writer, .. } = take request
+    _ = writer.finish()
+  }
 }
 
 inline fn Ring.new_stream(edit self, memory_size: Size) -> Stream {

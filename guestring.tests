@@ -131,10 +131,36 @@ test "a guest that has rebooted gets no answer to a request from before" {
   driver.post(edit memory, 7, 0, [writable(500, 4)])
   request = ring.accept(edit memory)
   driver = Guest.new(edit memory, small)
-
-  // This is the only way to be rid of it.
-  ring.complete(edit memory, request)
+  ring.close([request])
   expect driver.collect(memory) is none
+}
+
+test "closing changes no byte, and a new ring in the same place answers only its own posts" {
+  var memory = List.filled(4096, u8(0))
+  var driver = Guest.new(edit memory, Layout { address: 0, slots: 8 })
+  var ring = Ring.new(memory, 0, 8)
+  driver.post(edit memory, 7, 0, [writable(1000, 4)])
+  driver.post(edit memory, 8, 1, [writable(2000, 4)])
+  var seventh = ring.accept(edit memory)
+  eighth = ring.accept(edit memory)
+  seventh.say(edit memory, "abc")
+  driver = Guest.new(edit memory, driver.layout)
+  before = copy memory
+  ring.close([eighth, seventh])
+  expect memory == before and memory[1000..1003].utf8() == "abc"
+  expect driver.collect(memory) is none
+
+  ring = Ring.new(memory, 0, 8)
+  driver.post(edit memory, 9, 0, [writable(1000, 4)])
+  ring.complete(edit memory, ring.accept(edit memory))
+  expect driver.collect(memory) == Completion { tag: 9 }
+  expect driver.collect(memory) is none
+}
+
+test "a ring with nothing in flight closes with no requests" {
+  var (memory, driver, ring) = start()
+  ring.run(edit memory, edit driver, each(0, 5))
+  ring.close([])
 }
 
 test "a ring has to be a power of two in size, and in memory" {

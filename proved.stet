@@ -70,3 +70,15 @@ pub fn serve_one(edit ring: Ring, edit memory: [u8], reply: [u8], status: u16) f
     :rejected(_) => {}
   }
 }
+
+// A host takes a post on an idle ring, and then closes it. No post can make that panic.
+pub fn give_up_one(take ring: Ring, edit memory: [u8]) fails BadPostCount {
+  require ring.layout.end() <= memory.size, ring.taken < Int.max_value(), ring.in_flight() == 0
+  claim never panics
+
+  arrival = ring.next(edit memory) else return
+  match take arrival {
+    :accepted(request) => ring.close([request])
+    :rejected(_) => ring.close([])
+  }
+}

@@ -1,5 +1,6 @@
 #!/bin/sh
-# Checks that the compiler refuses a device that could complete a request twice, or never.
+# Checks that the compiler refuses a device that could complete a request twice, or never, or that
+# uses a ring or a request after a close.
 
 folder=$(mkdir -p tmp && mktemp -d tmp/misuse_XXXXXX) || exit 1
 trap 'rm -rf "$folder"' EXIT
@@ -10,7 +11,7 @@ check_device() {
   cat > "$folder/device.stet" <<END
 import guestring { Request, Ring, Writer }
 
-pub fn serve(edit ring: Ring, edit memory: [u8], take request: Request) {
+pub fn serve(take ring: Ring, edit memory: [u8], take request: Request) {
 $(cat)
 }
 END
@@ -96,6 +97,40 @@ END
 refused "copying a ring" unmet-trait <<END
   var twin = copy ring
   twin.complete(edit memory, request)
+END
+
+check_device <<END || complain "closing a ring with its request is allowed"
+  ring.close([request])
+END
+
+refused "taking a post from a closed ring" use-after-move <<END
+  ring.close([request])
+  if ring.next(edit memory) is some(_arrival) { panic("it took a post") }
+END
+
+refused "closing a ring twice" use-after-move <<END
+  ring.close([request])
+  ring.close([])
+END
+
+refused "writing a request that was given up" use-after-move <<END
+  ring.close([request])
+  request.writer.write(edit memory, "hello")
+END
+
+refused "completing a request that was given up" use-after-move <<END
+  var fresh = Ring.new(memory, 0, 8) catch e { panic("{e}") }
+  ring.close([request])
+  fresh.complete(edit memory, request)
+END
+
+refused "giving up a request that was completed" use-after-move <<END
+  ring.complete(edit memory, request)
+  ring.close([request])
+END
+
+refused "giving up a request twice" borrow-conflict <<END
+  ring.close([request, request])
 END
 
 exit $status

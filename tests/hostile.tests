@@ -237,11 +237,9 @@ fn World.complete(edit self, which: Int) {
 fn World.reboot(edit self) {
   for at in ring_at..ring_at + 128 + 40 * @host.slots { @poke(at, 1, 0) }
   fresh = Ring.new(@memory, ring_at, u32(@host.slots), @ring.limits) catch e { panic("{e}") }
-  while @requests.size > 0 {
-    @ring.complete(edit @memory, @requests.remove(@rng.below(@requests.size)))
-  }
-
-  @ring = fresh
+  var held = List<Request>()
+  while @requests.size > 0 { held.push(@requests.remove(@rng.below(@requests.size))) }
+  replace(edit @ring, fresh).close(held)
   @host.reset()
   @expected.clear()
 }

@@ -1,5 +1,5 @@
 // A request that's given to the wrong ring is the host's own bug. It has to stop there, before the
-// guest is told that a request it never posted is done.
+// guest is told that a request it never posted is done. So does one that's left out of a close.
 
 import runtime
 import sim
@@ -12,10 +12,15 @@ import ../layout { Layout }
 fn one_in_flight(edit memory: [u8], address: Size, tag: u32) -> (Ring, Request) {
   var driver = Guest.new(edit memory, Layout { address, slots: 4 })
   var ring = Ring.new(memory, u64(address), 4) catch e { panic("{e}") }
+  request = accept(edit ring, edit memory, edit driver, tag)
+  (ring, request)
+}
+
+fn accept(edit ring: Ring, edit memory: [u8], edit driver: Guest, tag: u32) -> Request {
   driver.post(edit memory, tag, 0, [writable(900, 8)])
   arrival = ring.next(edit memory) catch e { panic("{e}") } else panic("nothing was posted")
   match take arrival {
-    :accepted(request) => (ring, request)
+    :accepted(request) => request
     :rejected(fault) => panic("{fault}")
   }
 }
@@ -29,16 +34,43 @@ fn complete_on_later_ring(address: Size, tag: u32) {
   panic("the stray request was completed")
 }
 
-fn expect_refusal(address: Size, tag: u32) {
+fn expect_refusal(mistake: fn()) {
   sim.allow_panics(1)
-  expect tasks.isolated(() => complete_on_later_ring(address, tag)) fails tasks.StopReport { .. }
+  expect tasks.isolated(() => mistake()) fails tasks.StopReport { .. }
   expect runtime.last_stop()?.kind == "Requires"
 }
 
-test "a request can't be completed on a ring at another address" { expect_refusal(400, 99) }
+test "a request can't be completed on a ring at another address" {
+  expect_refusal(() => complete_on_later_ring(400, 99))
+}
 
 test "a request from before a reset can't be completed on the new ring, even if the tags match" {
-  expect_refusal(0, each(u32(99), 7))
+  tag = each(u32(99), 7)
+  expect_refusal(() => complete_on_later_ring(0, tag))
+}
+
+// A ring has tags 7 and 8 in flight, and another has tag 8. This closes the first ring with the
+// requests that are chosen from those three.
+fn close_with(has_seventh: Bool, has_eighth: Bool, has_stray: Bool) {
+  var memory = List.filled(1000, u8(0))
+  var driver = Guest.new(edit memory, Layout { address: 0, slots: 8 })
+  var ring = Ring.new(memory, 0, 8) catch e { panic("{e}") }
+  var given = List<Request>(), kept = List<Request>()
+  for (tag, is_given) in [(u32(7), has_seventh), (u32(8), has_eighth)] {
+    request = accept(edit ring, edit memory, edit driver, tag)
+    if is_given { given.push(request) } else { kept.push(request) }
+  }
+
+  (_other_ring, stray) = one_in_flight(edit memory, 512, 8)
+  if has_stray { given.push(stray) } else { kept.push(stray) }
+  ring.close(given)
+  panic("the ring was closed")
+}
+
+test "a ring can't be closed without one of its requests, or with another ring's" {
+  (has_seventh, has_eighth, has_stray) = (each(false, true), each(false, true), each(false, true))
+  if has_seventh and has_eighth and not has_stray { return }
+  expect_refusal(() => close_with(has_seventh, has_eighth, has_stray))
 }
 
 test "rings get ids that differ, from the whole range" {
