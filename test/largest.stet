@@ -1,6 +1,6 @@
 // Runs the largest ring and the longest chains that the layout allows.
 
-import guestring { Arrival, Limits, Request, Ring }
+import guestring { Arrival, Limits, Request, Ring, Stretch }
 import guestring/guest { Guest, indirect, writable }
 import guestring/layout { Completion, Descriptor, Layout }
 
@@ -86,8 +86,40 @@ fn longest_loop() {
   }
 }
 
+// Every slot is in flight when the ring is closed.
+fn fullest_close() {
+  var (memory, driver, ring) = start()
+  var held = List<Request>()
+  for i in 0..slots {
+    driver.post(edit memory, u32(i), u16(i), [writable(buffers_at, 4)])
+    held.push(accept(edit ring, edit memory))
+  }
+
+  ring.close(held)
+  verify(driver.collect(memory) is none, "none is answered")
+}
+
+// Each buffer of the longest chain is compared with 1024 stretches, and only its last overlaps one.
+fn longest_protected_chain() {
+  var (memory, driver, ring) = start()
+  ring.protect(List.filled_by(1024, i => Stretch { address: u64(buffers_at + 8 * i + 4), size: 4 }))
+  beside = List.filled_by(slots - 1, i => writable(u64(buffers_at + 8 * i), 4))
+  table = indirect(edit memory, table_at, beside + [writable(buffers_at + 8 * 1023, 5)])
+  driver.post(edit memory, 1, 0, beside + [table])
+  match next(edit ring, edit memory) {
+    :accepted(_request) => panic("a protected byte could be written")
+    :rejected(fault) => verify(fault == :overwrites_ring, "it's rejected for that byte")
+  }
+
+  driver.post(edit memory, 2, 0, beside + [indirect(edit memory, table_at, beside)])
+  request = accept(edit ring, edit memory)
+  ring.complete(edit memory, request)
+}
+
 fn main() {
   fullest_ring()
   longest_chain()
   longest_loop()
+  fullest_close()
+  longest_protected_chain()
 }
