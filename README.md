@@ -58,7 +58,8 @@ Guest memory is one slice, whose indexes are the guest's addresses. Pass the sam
 | `ring.next(edit memory)` | Takes the oldest post, and returns `:accepted(request)`, `:rejected(fault)` or none. A rejected post has already been answered. It fails with `BadPostCount` if the guest's count is impossible. |
 | `ring.complete(edit memory, request, status)` | Answers a request, with the count that its writer kept. |
 | `ring.take_notification(memory)` | Says whether to interrupt the guest. Call it after each batch of the two above. |
-| `ring.in_flight()` | Counts the requests that you still have to complete. |
+| `ring.close(requests)` | Uses up the ring, and gives up its requests in flight, which you list in any order. It panics if one is missing, or is another ring's. |
+| `ring.in_flight()` | Counts the requests that you still have to complete or give up. |
 | `reader.next_chunk(memory, limit)` | Borrows the next contiguous bytes, without copying them. |
 | `reader.read`, `byte`, `le16`, `le32`, `le64`, `skip` | Copy out or pass over the next bytes, wherever the buffers split them. |
 | `writer.write_in_place(edit memory, count, fill)` | Lends you up to `count` bytes to fill, a chunk at a time, and returns how many you wrote. `fill(offset, edit chunk)` returns how many it wrote at the chunk's start, and a short count ends the call. If it fails, none of that chunk counts, so report a partial write by its count. |
@@ -85,6 +86,21 @@ List the rings of the guest's other devices too, and anything else that no devic
 - You can give a new list at any time. Requests that were already accepted keep their buffers.
 - Empty buffers, readable buffers and indirect tables may lie in a protected stretch.
 - Stretches may overlap each other, or reach past the end of memory. An empty one protects nothing.
+
+## Resetting a device
+When the guest resets a device, reboots or is gone, **close each of the device's rings, and don't complete what's in flight.** The guest's new driver would take those answers for its own.
+
+```stet
+// `held` has all of the ring's requests in flight, so first get back any that you've handed out.
+fn reset(edit ring: Ring?, edit held: List<Request>) {
+  closing = ring.take() else return
+  closing.close(replace(edit held, []))
+}
+```
+
+Closing is the only way to give up a request. It needs no guest memory, writes nothing, answers nothing and notifies nobody. Bytes that a device had already written stay.
+
+Once the new driver has cleared its rings, attach to them as you did at first. A new `Ring` protects nothing, so give it its list again. If a ring has moved, give the rings of the guest's other devices new lists too. The requests that they already hold keep their buffers, so finish those before you serve the ring in its new place.
 
 ## The ring
 A ring of N slots takes 128 + 40N bytes, where N is a power of two up to 65536. The guest clears it before use. Numbers are little-endian, and the counters wrap at 2^32. Post number n and completion number n are each in slot n % N.
@@ -139,13 +155,14 @@ These hold whatever is in guest memory. Each is about one call, unless it names 
 **Answers**
 - `complete` adds one completion, with the request's tag, your status and its writer's count, at the offsets above.
 - Taking a post, writing a reply and completing it straight away never panics. With other calls in between, that's only tested.
+- Taking a post on an idle ring and closing the ring with that request never panics.
 - A notification is given exactly when the threshold has been reached, and hadn't been at the last one. `next` and `complete` don't use one up.
 
-**Refused by the compiler:** a program that copies a request, drops one, completes one twice, or makes or retags a writer. test/misuse.sh tries each of those.
+**Refused by the compiler:** a program that copies a request, drops one, completes one twice, or makes or retags a writer, and one that uses a closed ring, uses a request that it gave up, or gives up one that it completed. test/misuse.sh tries each of those.
 
-**Only tested,** against a plain host with a guest that scribbles on its ring (tests/), and by examples: which fault is named, the default `Limits`, the values that the proof of `copy_from` leaves out, and whole runs of calls. `write_in_place` is proved only for this package's own closures, and takes your `fill` at its word for how much it wrote. The stand-in guest is only tested. test/sizes.stet moves chunks of up to 8 MiB through the built code, and test/largest.stet runs the largest ring and chains.
+**Only tested,** against a plain host with a guest that scribbles on its ring and reboots (tests/), and by examples: which fault is named, the default `Limits`, the values that the proof of `copy_from` leaves out, and whole runs of calls, such as closing with several requests, or that two rings which protect each other go idle. `write_in_place` is proved only for this package's own closures, and takes your `fill` at its word for how much it wrote. The stand-in guest is only tested. test/sizes.stet moves chunks of up to 8 MiB through the built code, and test/largest.stet runs the largest ring and chains.
 
-**Checked at run time,** with a panic: that the memory still holds the ring, and hasn't shrunk since a cursor's request was accepted, that each chunk `write_in_place` lends is in it, that `fill` counts no more than its chunk, and that a request is completed on the `Ring` that it came from, and not on one that replaced it or on another guest's. That goes by a random 63-bit id. Nothing detects a call that's given the wrong guest's memory.
+**Checked at run time,** with a panic: that the memory still holds the ring, and hasn't shrunk since a cursor's request was accepted, that each chunk `write_in_place` lends is in it, that `fill` counts no more than its chunk, that `close` is given every request in flight, and that a request is completed or given up on the `Ring` that it came from, and not on one that replaced it or on another guest's. That goes by a random 63-bit id. Nothing detects a call that's given the wrong guest's memory.
 
 ## Speed
 Once its lists have grown, a ring doesn't allocate. bench/main.stet times the host's whole share of a request, with the data in the cache. These are from one x86-64 core:
@@ -157,4 +174,4 @@ Once its lists have grown, a ring doesn't allocate. bench/main.stet times the ho
 | A header and 16 of 4096 bytes, indirect | 2.4 µs |
 | A loop, rejected at the default limit | 3.1 µs |
 
-Those rings protect nothing. One that does compares each writable buffer with every stretch, so list rings that lie side by side as one stretch.
+Those rings protect nothing. One that does compares each writable buffer with every stretch, at about 1 ns for each pair, so list rings that lie side by side as one stretch.
