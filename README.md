@@ -68,6 +68,11 @@ Guest memory is one slice, whose indexes are the guest's addresses. Pass the sam
 
 A cursor that's asked for more than it has left fails with `TooShort`, and changes nothing. Only descriptors are copied, so a payload can change between two reads: check your own copy of a field.
 
+## Three limits to know before you write a device
+- **Passing the right guest's memory is your duty.** Nothing detects another guest's, so a call would read that guest's bytes or write into them, with no error.
+- **A copied reader may outlive its request.** It still works once the request is completed or given up, and reads whatever the guest has put there since.
+- **A chain's readable and writable buffers may overlap.** What `copy_from` gives between them may then depend on how they're split: "abcd" can arrive as "abab". Only that guest's own data is affected.
+
 ## A guest with several rings
 A ring only knows its own place. So **have each ring protect all the others before you take a post.** Otherwise the guest can aim a reply on one ring at another's count of posts, and keep you busy for as long as it likes.
 
@@ -162,7 +167,7 @@ These hold whatever is in guest memory. Each is about one call, unless it names 
 
 **Only tested,** against a plain host with a guest that scribbles on its ring and reboots (tests/), and by examples: which fault is named, the default `Limits`, the values that the proof of `copy_from` leaves out, and whole runs of calls, such as closing with several requests, or that two rings which protect each other go idle. `write_in_place` is proved only for this package's own closures, and takes your `fill` at its word for how much it wrote. The stand-in guest is only tested. test/sizes.stet moves chunks of up to 8 MiB through the built code, and test/largest.stet runs the largest ring and chains.
 
-**Checked at run time,** with a panic: that the memory still holds the ring, and hasn't shrunk since a cursor's request was accepted, that each chunk `write_in_place` lends is in it, that `fill` counts no more than its chunk, that `close` is given every request in flight, and that a request is completed or given up on the `Ring` that it came from, and not on one that replaced it or on another guest's. That goes by a random 63-bit id. Nothing detects a call that's given the wrong guest's memory.
+**Checked at run time,** with a panic: that the memory still holds the ring, and hasn't shrunk since a cursor's request was accepted, that each chunk `write_in_place` lends is in it, that `fill` counts no more than its chunk, that `close` is given every request in flight, and that a request is completed or given up on the `Ring` that it came from, and not on one that replaced it or on another guest's. That goes by a random 63-bit id.
 
 ## Speed
 Once its lists have grown, a ring doesn't allocate. bench/main.stet times the host's whole share of a request, with the data in the cache. These are from one x86-64 core:
