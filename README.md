@@ -132,6 +132,28 @@ Flag 1 means that the chain goes on at `next`, and flag 2 that the buffer is wri
 | 7 `bad_flags` | a flag is unknown, or flag 4 isn't alone, or is in an indirect table |
 | 8 `bad_table` | an indirect table's size is 0, or isn't a multiple of 16 |
 
+## A save
+A save is a run of little-endian u64s, and then a little-endian u32, which is the CRC-32 of all the bytes before it, as gzip and zlib compute it. Any later version will also start with its number and end with that checksum. Version 1 has these numbers, with nothing between them:
+
+| Numbers | Hold |
+|-|-|
+| 1 | the version, which is 1 |
+| 2 | the ring's address, and its slots |
+| 1 | how many completions it has written. This count doesn't wrap |
+| 1 | what that count was at the last notification, or 0 if there hasn't been one |
+| 1 | S, how many stretches it protects |
+| 2S | each stretch's address and size, as `protect` was given them |
+| 1 | R, how many requests are in flight. The ring has taken R more posts than it has completed |
+| the rest | the R requests, in the order in which they were listed |
+
+Each request is its tag, then its reader, and then its writer. Both of those cursors are saved like this:
+
+| Numbers | Hold |
+|-|-|
+| 1 | how many bytes it has passed, which for a writer is the count of bytes written |
+| 1 | B, how many buffers it has. That includes those it has passed, and leaves out empty ones |
+| 2B | each buffer's address and size, in the chain's order |
+
 ## What's proved
 These hold whatever is in guest memory. Each is about one call, unless it names several.
 

@@ -14,6 +14,7 @@ must only panic explicitly
 import ./chain
 import ./layout { Completion, Descriptor, Layout, Post, SlotCount }
 import ./reader
+import ./save { Save, SavedRequest }
 import ./stream { Stream }
 import ./writer
 
@@ -266,6 +267,24 @@ pub fn Ring.close(take self, take requests: List<Request>) {
     Request { writer, .. } = take request
     _ = writer.finish()
   }
+}
+
+// Returns the ring and all of its requests in flight as bytes, which README.md lays out. The
+// requests may be listed in any order, and go on working, as the ring does.
+pub fn Ring.save(self, requests: [Request]) -> List<u8> {
+  require requests.size == @in_flight(), requests.all(request => request.writer.ring_id == @id)
+
+  Save {
+    layout: @layout,
+    completed: @completed,
+    announced: @announced,
+    protected: @protected,
+    requests: requests.map(request => request.saved()),
+  }.encode()
+}
+
+fn Request.saved(self) -> SavedRequest {
+  SavedRequest { tag: @writer.tag, reader: @reader.stream.saved(), writer: @writer.saved() }
 }
 
 inline fn Ring.new_stream(edit self, memory_size: Size) -> Stream {

@@ -96,6 +96,11 @@ pub inline fn Stream.advance(edit self, limit: Size) -> Piece {
   taken
 }
 
+// What a save keeps of a stream. `pieces` includes those that have been passed.
+pub data SavedStream { pieces: List<Piece>, position: Size }
+
+pub fn Stream.saved(self) -> SavedStream { SavedStream { pieces: @pieces, position: @position } }
+
 pub fn Piece.end(self) -> Int { @address + @size }
 
 // The guest's buffers have fewer bytes left than the device asked for. The cursor hasn't moved, and

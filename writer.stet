@@ -8,7 +8,7 @@ must only panic explicitly
 part proofs/writer
 
 import ./reader { Reader }
-import ./stream { Piece, Stream, TooShort, address_of }
+import ./stream { Piece, SavedStream, Stream, TooShort, address_of }
 
 // The guest's tag is kept with the count, so that neither can be swapped for another request's. A
 // Writer can't be copied or dropped, which is why its request is completed or given up exactly
@@ -32,6 +32,8 @@ internal fn Writer.finish(take self) -> Stream {
   Writer { stream, .. } = take self
   stream
 }
+
+internal fn Writer.saved(self) -> SavedStream { @stream.saved() }
 
 pub fn Writer.written(self) -> Size { @stream.position }
 

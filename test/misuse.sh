@@ -133,4 +133,20 @@ refused "giving up a request twice" borrow-conflict <<END
   ring.close([request, request])
 END
 
+check_device <<END || complain "completing a request after a save is allowed"
+  var held: List<Request> = [request]
+  _ = ring.save(held)
+  ring.complete(edit memory, held.remove(0))
+  held.drop_empty()
+END
+
+refused "listing a request twice in a save" borrow-conflict <<END
+  _ = ring.save([request, request])
+END
+
+refused "dropping a request that was saved" not-finished <<END
+  held: List<Request> = [request]
+  _ = ring.save(held)
+END
+
 exit $status

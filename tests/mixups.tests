@@ -1,5 +1,6 @@
 // A request that's given to the wrong ring is the host's own bug. It has to stop there, before the
-// guest is told that a request it never posted is done. So does one that's left out of a close.
+// guest is told that a request it never posted is done. So does one that's left out of a close
+// or a save.
 
 import runtime
 import sim
@@ -49,9 +50,9 @@ test "a request from before a reset can't be completed on the new ring, even if 
   expect_refusal(() => complete_on_later_ring(0, tag))
 }
 
-// A ring has tags 7 and 8 in flight, and another has tag 8. This closes the first ring with the
-// requests that are chosen from those three.
-fn close_with(has_seventh: Bool, has_eighth: Bool, has_stray: Bool) {
+// A ring has tags 7 and 8 in flight, and another has tag 8. This closes or saves the first ring
+// with the requests that are chosen from those three.
+fn list_requests(is_save: Bool, has_seventh: Bool, has_eighth: Bool, has_stray: Bool) {
   var memory = List.filled(1000, u8(0))
   var driver = Guest.new(edit memory, Layout { address: 0, slots: 8 })
   var ring = Ring.new(memory, 0, 8) catch e { panic("{e}") }
@@ -63,14 +64,15 @@ fn close_with(has_seventh: Bool, has_eighth: Bool, has_stray: Bool) {
 
   (_other_ring, stray) = one_in_flight(edit memory, 512, 8)
   if has_stray { given.push(stray) } else { kept.push(stray) }
-  ring.close(given)
-  panic("the ring was closed")
+  if is_save { _ = ring.save(given) } else { ring.close(given) }
+  panic("the list was accepted")
 }
 
-test "a ring can't be closed without one of its requests, or with another ring's" {
+test "a ring can't be closed or saved without one of its requests, or with another ring's" {
+  is_save = each(false, true)
   (has_seventh, has_eighth, has_stray) = (each(false, true), each(false, true), each(false, true))
   if has_seventh and has_eighth and not has_stray { return }
-  expect_refusal(() => close_with(has_seventh, has_eighth, has_stray))
+  expect_refusal(() => list_requests(is_save, has_seventh, has_eighth, has_stray))
 }
 
 test "rings get ids that differ, from the whole range" {
