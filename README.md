@@ -154,6 +154,14 @@ Each request is its tag, then its reader, and then its writer. Both of those cur
 | 1 | B, how many buffers it has. That includes those it has passed, and leaves out empty ones |
 | 2B | each buffer's address and size, in the chain's order |
 
+No ring could give a save in which any of these is so, and it's damaged whatever its checksum:
+- Its slots aren't a power of two up to 65536, or it has more requests than slots.
+- It has taken more than 2^62 posts, or its last notification came after more completions than it has written.
+- A tag or a buffer's size is over 32 bits, or the address of the ring or a buffer is over 2^56.
+- A stretch or a writable buffer overlaps the ring.
+- A buffer is empty, or a cursor has passed more bytes than its buffers have.
+- A request has more buffers than the longest chain, which is the ring's slots plus 65535.
+
 ## What's proved
 These hold whatever is in guest memory. Each is about one call, unless it names several.
 

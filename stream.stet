@@ -99,6 +99,13 @@ pub inline fn Stream.advance(edit self, limit: Size) -> Piece {
 // What a save keeps of a stream. `pieces` includes those that have been passed.
 pub data SavedStream { pieces: List<Piece>, position: Size }
 
+pub fn SavedStream.size(self) -> i128 { @pieces.sum(piece => i128(piece.size)) }
+
+// Whether some stream could have given it.
+pub fn SavedStream.is_possible(self) -> Bool {
+  @pieces.all(piece => piece.size > 0) and @position <= @size()
+}
+
 pub fn Stream.saved(self) -> SavedStream { SavedStream { pieces: @pieces, position: @position } }
 
 pub fn Piece.end(self) -> Int { @address + @size }
