@@ -2,7 +2,8 @@
 //
 // `Ring.next` takes a posted chain, and checks a private copy of it. The device uses the request's
 // reader and writer, and passes it to `Ring.complete`, at once or after later ones. On a reset,
-// `Ring.close` gives up the requests that are left.
+// `Ring.close` gives up the requests that are left. `Ring.save` and `Ring.restore` carry a ring
+// and its requests to another process.
 //
 // Guest memory is one slice, whose indexes are the guest's addresses. Pass the same guest's memory
 // to every call. It may grow, but not shrink.
@@ -24,6 +25,7 @@ pub type Writer = writer.Writer
 pub type TooShort = stream.TooShort
 pub type Piece = stream.Piece
 pub type Stretch = chain.Stretch
+pub type RestoreError = save.RestoreError
 
 // What one guest may ask of the host. `max_buffers` and `max_bytes` are for each chain, and count
 // both directions together. A ring may come to hold 32 * max_slots * max_buffers bytes of copies,
@@ -109,7 +111,7 @@ pub fn Ring.new(memory: [u8], address: u64, slots: u32, limits: Limits = Limits 
   if address > u64(memory.size) { fail :outside_memory }
   layout = Layout { address: Int(address), slots: slot_count }
   if layout.end() > memory.size { fail :outside_memory }
-  Ring { id: Random.below(Int.max_value()), layout, limits }
+  Ring { id: new_id(), layout, limits }
 }
 
 // The stretch that the ring takes up, for the guest's other rings to protect.
@@ -286,6 +288,47 @@ pub fn Ring.save(self, requests: [Request]) -> List<u8> {
 fn Request.saved(self) -> SavedRequest {
   SavedRequest { tag: @writer.tag, reader: @reader.stream.saved(), writer: @writer.saved() }
 }
+
+// Makes a new ring from a save, with its requests in the order in which they were listed. The save
+// isn't trusted. `memory` has to be the guest's from the same moment, but only its size is read.
+pub fn Ring.restore(memory: [u8], bytes: [u8], limits: Limits = Limits {}) -> (Ring, List<Request>)
+    fails RestoreError uses Random {
+  saved = Save.decode(bytes)
+  if not limits.allows(saved) { fail :over_limits }
+  if not saved.lies_in(memory.size) { fail :outside_memory }
+  ring = Ring {
+    id: new_id(),
+    layout: saved.layout,
+    limits,
+    protected: saved.protected,
+    taken: saved.completed + saved.requests.size,
+    completed: saved.completed,
+    announced: saved.announced,
+  }
+
+  var requests = List<Request>()
+  for request in saved.requests {
+    requests.push(Request.restore(request, memory.size, ring.id))
+  }
+
+  (ring, requests)
+}
+
+fn Limits.allows(self, saved: Save) -> Bool {
+  saved.layout.slots <= @max_slots
+    and saved.requests.all(
+      each => each.buffer_count() <= @max_buffers and each.byte_count() <= @max_bytes
+    )
+}
+
+fn Request.restore(saved: SavedRequest, memory_size: Size, ring_id: Int) -> Request {
+  Request {
+    reader: Reader.new(Stream.restore(saved.reader, memory_size)),
+    writer: Writer.new(Stream.restore(saved.writer, memory_size), saved.tag, ring_id),
+  }
+}
+
+fn new_id() -> Int uses Random { Random.below(Int.max_value()) }
 
 inline fn Ring.new_stream(edit self, memory_size: Size) -> Stream {
   Stream.new(memory_size, @spare.pop() else [])

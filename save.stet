@@ -154,4 +154,11 @@ fn SavedRequest.is_possible(self, ring: Layout) -> Bool {
     and @writer.pieces.all(piece => piece.end() <= ring.address or ring.end() <= piece.address)
 }
 
+pub fn Save.lies_in(self, memory_size: Size) -> Bool {
+  @layout.end() <= memory_size
+    and @requests.all(each => each.reader.lies_in(memory_size) and each.writer.lies_in(memory_size))
+}
+
+pub fn SavedRequest.byte_count(self) -> i128 { @reader.size() + @writer.size() }
+
 pub fn SavedRequest.buffer_count(self) -> Int { @reader.pieces.size + @writer.pieces.size }

@@ -106,7 +106,21 @@ pub fn SavedStream.is_possible(self) -> Bool {
   @pieces.all(piece => piece.size > 0) and @position <= @size()
 }
 
+pub fn SavedStream.lies_in(self, memory_size: Size) -> Bool {
+  @pieces.all(piece => piece.end() <= memory_size)
+}
+
 pub fn Stream.saved(self) -> SavedStream { SavedStream { pieces: @pieces, position: @position } }
+
+// Makes the stream that was saved, over a memory of this size.
+pub fn Stream.restore(saved: SavedStream, memory_size: Size) -> Stream {
+  proved require saved.is_possible(), saved.lies_in(memory_size), saved.size() <= 1 << 56
+
+  var stream = Stream.new(memory_size)
+  for piece in saved.pieces { stream.push(piece) }
+  while stream.position < saved.position { _ = stream.advance(saved.position - stream.position) }
+  stream
+}
 
 pub fn Piece.end(self) -> Int { @address + @size }
 

@@ -75,6 +75,26 @@ test "a ring can't be closed or saved without one of its requests, or with anoth
   expect_refusal(() => list_requests(is_save, has_seventh, has_eighth, has_stray))
 }
 
+// Gives a ring the twin of its own request, from the ring that it was saved from or restored as.
+fn use_twin(is_on_restored: Bool, is_close: Bool) {
+  var memory = List.filled(1000, u8(0))
+  var (ring, request) = one_in_flight(edit memory, 0, 8)
+  var held: List<Request> = [request]
+  var (restored, twins) = Ring.restore(memory, ring.save(held)) catch e { panic("{e}") }
+  if is_on_restored {
+    swap(edit ring, edit restored)
+    swap(edit held, edit twins)
+  }
+
+  if is_close { ring.close(twins) } else { ring.complete(edit memory, twins.remove(0)) }
+  panic("the twin was accepted")
+}
+
+test "a saved ring and a restored one can't complete or give up each other's requests" {
+  (is_on_restored, is_close) = (each(false, true), each(false, true))
+  expect_refusal(() => use_twin(is_on_restored, is_close))
+}
+
 test "rings get ids that differ, from the whole range" {
   memory = List.filled(1000, u8(0))
   var ids = Set<Int>()
