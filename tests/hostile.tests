@@ -1,10 +1,12 @@
 // Runs the package and the plain host side by side, each on its own copy of a guest's memory. The
-// guest keeps rewriting its descriptors and counters, and the two must agree on every byte.
+// guest keeps rewriting its descriptors and counters, and the two must agree on every byte. Now and
+// then the ring is saved and restored, which to the plain host is nothing at all.
 
 import random { Rng }
 import ../guestring { Limits, Request, Ring, Stretch, TooShort, ring_after }
 import ../layout { Layout }
-import ./model { Chain, Host, chunk_size, load, put, store }
+import ./model { Chain, Host, bytes_left, chunk_size, cursor_of, load, put, store }
+import ./plain_save { PlainCursor, PlainRequest, PlainSave }
 
 const memory_size = 900
 const ring_at = 200
@@ -12,8 +14,8 @@ const ring_at = 200
 // Indirect tables usually start at one of the eight descriptors that lie here.
 const tables_at = 40
 
-// What's left of an accepted request's streams, in the plain host.
-data Expected { tag: Int, chain: Chain, written: Int = 0 }
+// An accepted request, in the plain host. `chain` is what's left of its streams.
+data Expected { tag: Int, whole: Chain, chain: Chain, written: Int = 0 }
 
 unique type World {
   rng: Rng,
@@ -25,6 +27,8 @@ unique type World {
   expected: List<Expected> = [],
   // Which fault codes have come up, with 0 for acceptance.
   outcomes: Set<Int> = Set(),
+  // How restoring a forged save has ended.
+  verdicts: Set<Text> = Set(),
 }
 
 fn World.new(seed: Int) -> World {
@@ -127,7 +131,8 @@ fn World.next(edit self) {
   @outcomes.add(code)
   (tag, head) = @host.take_post(@expected_memory)
   {
-    @expected.push(Expected { tag, chain: @host.walk(@expected_memory, head) })
+    chain = @host.walk(@expected_memory, head)
+    @expected.push(Expected { tag, whole: chain, chain })
     expect code == 0
   } catch rejected {
     expect code == rejected.code
@@ -244,9 +249,101 @@ fn World.reboot(edit self) {
   @expected.clear()
 }
 
+fn World.plain_save(self) -> PlainSave {
+  PlainSave {
+    address: @host.address,
+    slots: @host.slots,
+    completed: @host.completed,
+    announced: @host.announced,
+    protected: @host.protected,
+    requests: @expected.map(expected => PlainRequest {
+      tag: expected.tag,
+      reader: cursor_of(expected.whole.readable, expected.chain.readable),
+      writer: cursor_of(expected.whole.writable, expected.chain.writable),
+    }),
+  }
+}
+
+// Closes the ring, and goes on with one that's restored from `save`.
+fn World.restore(edit self, save: [u8]) {
+  (ring, requests) = Ring.restore(@memory, save, @ring.limits)
+  expect ring.save(requests) == save
+  replace(edit @ring, ring).close(replace(edit @requests, requests))
+}
+
+// Lists the requests in a new order, saves them, and mostly goes on from that save.
+fn World.save(edit self) {
+  for i in 0..@requests.size {
+    other = @rng.below(i + 1)
+    @requests.swap(i, other)
+    @expected.swap(i, other)
+  }
+
+  save = @ring.save(@requests)
+  expect save == @plain_save().bytes()
+  if @rng.chance(0.8) {
+    @restore(save) catch e { panic("{e}") }
+  }
+}
+
+fn World.forge_cursor(edit self) -> PlainCursor {
+  var buffers = List<(i128, i128)>()
+  for _ in 0..@rng.below(3) {
+    size = @rng.between(1, 20)
+    usual = if @rng.chance(0.7) { @rng.between(650, 890) } else { @rng.below(700) }
+    address = @mostly(usual, [memory_size - size, memory_size - size + 1, 1 << 56, (1 << 64) - 1])
+    buffers.push((address, @mostly(size, [0, 0xffff_ffff, 1 << 32])))
+  }
+
+  size = buffers.sum(buffer => buffer.1)
+  PlainCursor { passed: @mostly(@rng.below(Int(size) + 1), [size, size + 1, 1 << 63]), buffers }
+}
+
+// Restores a save that has been tampered with, and has a right checksum. If it's accepted, the run
+// goes on from what it says.
+fn World.forge(edit self) {
+  var forged = @plain_save()
+  forged.version = @mostly(1, [0, 2])
+  forged.slots = @mostly(@host.slots, [0, 3, 2048, 1 << 17])
+  forged.address = @mostly(ring_at, [memory_size - 100, 1 << 56, (1 << 64) - 1])
+  forged.announced = @mostly(@host.announced, [@host.completed, @host.completed + 1])
+  forged.completed = @mostly(@host.completed, [@host.completed + 1, (1 << 63) - 1])
+  if @rng.chance(0.2) {
+    forged.protected.push((@rng.below(memory_size), @rng.below(30)))
+  }
+
+  if forged.requests.size > 0 and @rng.chance(0.7) { _ = forged.requests.remove(0) }
+  tag = @mostly(@rng.below(1 << 32), [1 << 32])
+  forged.requests.push(PlainRequest { tag, reader: @forge_cursor(), writer: @forge_cursor() })
+
+  verdict = forged.verdict(memory_size, 1024, @host.max_buffers, @host.max_bytes)
+  @verdicts.add(verdict)
+  @restore(forged.bytes()) catch e {
+    expect e.name == verdict
+    return
+  }
+
+  expect verdict == "restored"
+  @host.resume(forged)
+  @expected = forged.requests.map(expected_of)
+}
+
+fn expected_of(request: PlainRequest) -> Expected {
+  (reader, writer) = (request.reader, request.writer)
+  Expected {
+    tag: Int(request.tag),
+    whole: Chain { readable: bytes_left(reader, 0), writable: bytes_left(writer, 0) },
+    chain: Chain {
+      readable: bytes_left(reader, reader.passed),
+      writable: bytes_left(writer, writer.passed),
+    },
+    written: Int(writer.passed),
+  }
+}
+
 fn World.step(edit self) {
   held = @requests.size
-  match @rng.below(19) {
+  match @rng.below(21) {
     0 | 1 => @scribble()
     2 => expect @ring.take_notification(@memory) == @host.take_notification(@expected_memory)
     3 if held > 0 => @complete(@rng.below(held))
@@ -257,12 +354,14 @@ fn World.step(edit self) {
     11 | 12 if held > 0 => @copy_from(@rng.below(held), @rng.below(held), @rng.below(16))
     13 | 14 if held > 0 => @write_in_place(@rng.below(held), @rng.below(16))
     18 => @protect()
+    19 => @save()
+    20 => @forge()
     else => @next()
   }
 }
 
-// Returns the outcomes that the run's posts had.
-fn run(seed: Int) -> Set<Int> {
+// Returns the outcomes that the run's posts had, and the verdicts on its forged saves.
+fn run(seed: Int) -> (Set<Int>, Set<Text>) {
   var world = World.new(seed)
   for step in 0..500 {
     // This comes late, since a new ring's counters are far from wrapping.
@@ -276,15 +375,16 @@ fn run(seed: Int) -> Set<Int> {
 
   while world.requests.size > 0 { world.complete(0) }
   expect world.memory == world.expected_memory
-  World { requests, outcomes, .. } = take world
+  World { requests, outcomes, verdicts, .. } = take world
   requests.drop_empty()
-  outcomes
+  (outcomes, verdicts)
 }
 
 test "the package agrees with the plain host, whatever the guest does" (seed: Int) { _ = run(seed) }
 
-test "those runs reach acceptance and every fault" {
-  var outcomes = Set<Int>()
-  for seed in 0..40 { outcomes.add_all(run(seed)) }
-  expect outcomes == Set.of([0, 1, 2, 3, 4, 5, 6, 7, 8])
+test "those runs reach acceptance and every fault, of a chain and of a save" {
+  runs = List.filled_by(40, seed => run(seed))
+  expect Set.of(runs.flat_map(seen => seen.0.keys())) == Set.of([0, 1, 2, 3, 4, 5, 6, 7, 8])
+  expect Set.of(runs.flat_map(seen => seen.1.keys())).keys().sorted()
+    == ["damaged", "outside_memory", "over_limits", "restored", "unknown_version"]
 }

@@ -1,6 +1,8 @@
 // A slow and plain host, written from README.md's description of the ring. It calls nothing in the
 // package, and keeps a chain as one address for each of its bytes.
 
+import ./plain_save { PlainCursor, PlainSave }
+
 // `buffer` is the place in the chain of the buffer that the byte is in.
 pub data Byte { address: Int, buffer: Int }
 pub data Chain { readable: List<Byte> = [], writable: List<Byte> = [] }
@@ -48,6 +50,26 @@ pub fn load(memory: [u8], edit bytes: List<Byte>, count: Size) -> List<u8> {
 pub fn store(edit memory: [u8], edit bytes: List<Byte>, values: [u8]) {
   for i, value in values { memory[bytes[i].address] = value }
   bytes.remove_range(0, values.size)
+}
+
+// What a save says of a cursor that began with `whole`, and has `left` to go.
+pub fn cursor_of(whole: [Byte], left: [Byte]) -> PlainCursor {
+  var cursor = PlainCursor { passed: whole.size - left.size }
+  for bytes in whole.chunks_by(byte => byte.buffer) {
+    cursor.buffers.push((bytes[0].address, bytes.size))
+  }
+
+  cursor
+}
+
+// The bytes of a saved cursor's buffers, without the first `passed`.
+pub fn bytes_left(cursor: PlainCursor, passed: i128) -> List<Byte> {
+  var bytes = List<Byte>()
+  for buffer, (start, size) in cursor.buffers {
+    for address in Int(start)..Int(start + size) { bytes.push(Byte { address, buffer }) }
+  }
+
+  bytes.split_off(Int(passed))
 }
 
 // How far the guest's count of posts is ahead of those that were taken.
@@ -136,6 +158,14 @@ pub fn Host.answer(edit self, edit memory: [u8], tag: Int, fault: Int, status: I
 // Starts again on a cleared ring. What was in flight is forgotten, and memory isn't touched.
 pub fn Host.reset(edit self) {
   self = Host { ..self, taken: 0, completed: 0, announced: 0, protected: [] }
+}
+
+// Goes on from a save of a ring in the same place.
+pub fn Host.resume(edit self, save: PlainSave) {
+  @taken = Int(save.completed) + save.requests.size
+  @completed = Int(save.completed)
+  @announced = Int(save.announced)
+  @protected = save.protected
 }
 
 // Only right for runs of fewer than 2^31 completions.

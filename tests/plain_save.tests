@@ -59,3 +59,49 @@ pub fn with_checksum(bytes: [u8]) -> List<u8> {
 }
 
 expect with_checksum("123456789").load_le32(9) == 0xcbf4_3926
+
+// Returns the name of the fault that restoring it has to find, or "restored".
+pub fn PlainSave.verdict(
+  self,
+  memory_size: Int,
+  max_slots: Int,
+  max_buffers: Int,
+  max_bytes: Int,
+) -> Text {
+  if @version != 1 { return "unknown_version" }
+  if @is_damaged() { return "damaged" }
+  chains = @requests.map(request => request.reader.buffers + request.writer.buffers)
+  if @slots > max_slots { return "over_limits" }
+  for buffers in chains {
+    if buffers.size > max_buffers or total(buffers) > max_bytes { return "over_limits" }
+  }
+
+  for (address, size) in chains.join([]) + [(@address, 128 + 40 * @slots)] {
+    if address + size > memory_size { return "outside_memory" }
+  }
+
+  "restored"
+}
+
+fn PlainSave.is_damaged(self) -> Bool {
+  if not List.filled_by(17, power => i128(1) << power).has(@slots) { return true }
+  if @requests.size > @slots or @address > 1 << 56 { return true }
+  if @completed + @requests.size > 1 << 62 or @announced > @completed { return true }
+  for (address, size) in @protected + @requests.flat_map(request => request.writer.buffers) {
+    if max(address, @address) < min(address + size, @address + 128 + 40 * @slots) { return true }
+  }
+
+  @requests.any(request => {
+    request.tag >= 1 << 32
+      or request.reader.buffers.size + request.writer.buffers.size > @slots + 65535
+      or request.reader.is_damaged()
+      or request.writer.is_damaged()
+  })
+}
+
+fn PlainCursor.is_damaged(self) -> Bool {
+  @passed > total(@buffers)
+    or @buffers.any(((address, size)) => address > 1 << 56 or size == 0 or size >= 1 << 32)
+}
+
+fn total(buffers: [(i128, i128)]) -> i128 { buffers.sum(((_, size)) => size) }
