@@ -1,4 +1,4 @@
-// Runs the largest ring and the longest chains that the layout allows.
+// Runs the largest ring and the longest chains that the layout allows, and saves them.
 
 import guestring { Arrival, Limits, Request, Ring, Stretch }
 import guestring/guest { Guest, indirect, writable }
@@ -116,10 +116,71 @@ fn longest_protected_chain() {
   ring.complete(edit memory, request)
 }
 
+// Saves the ring, closes it, and restores it. That has to take no more than a few seconds.
+fn moved(take ring: Ring, take held: List<Request>, memory: [u8]) -> (Ring, List<Request>) {
+  began = Clock.monotonic()
+  save = ring.save(held)
+  same_limits = ring.limits
+  ring.close(held)
+  restored = Ring.restore(memory, save, same_limits) catch e { panic("{e}") }
+  verify(Clock.monotonic() - began < 5s, "a move is quick")
+  restored
+}
+
+// The most that the default limits allow: 1024 requests of 1024 buffers, in one shared table.
+fn fullest_default_save() {
+  var memory = List.filled(1 << 20, u8(0))
+  var driver = Guest.new(edit memory, Layout { address: 0, slots: 1024 })
+  var ring = Ring.new(memory, 0, 1024), held = List<Request>()
+  buffers = List.filled_by(1024, i => writable(u64((1 << 17) + 2 * i), 1))
+  table = indirect(edit memory, 1 << 16, buffers)
+  for i in 0..1024 {
+    driver.post(edit memory, u32(i), u16(i), [table])
+    held.push(accept(edit ring, edit memory))
+  }
+
+  (restored, requests) = moved(ring, held, memory)
+  verify(requests.size == 1024, "every request is back")
+  verify(requests.all(request => request.writer.remaining() == 1024), "each has its bytes left")
+  restored.close(requests)
+}
+
+// Every slot is in flight, and the first has the longest chain, with a count that passes 32 bits.
+// The ring then protects a million stretches.
+fn largest_save() {
+  var (memory, driver, ring) = start()
+  buffer = writable(buffers_at, 1 << 16)
+  table = indirect(edit memory, table_at, List.filled(slots, buffer))
+  driver.post(edit memory, 0, 0, List.filled(slots - 1, buffer) + [table])
+  var held: List<Request> = [accept(edit ring, edit memory)]
+  for i in 1..slots {
+    driver.post(edit memory, u32(i), 0, [buffer])
+    held.push(accept(edit ring, edit memory))
+  }
+
+  written = ((2 * slots - 1) << 16) - 3
+  _ = held[0].writer.write_in_place(edit memory, written, (_, edit chunk) => chunk.size) catch e {
+    panic("{e}")
+  }
+
+  stretches = List.filled_by(1 << 20, i => Stretch { address: u64((6 << 20) + 2 * i), size: 1 })
+  ring.protect(stretches) catch e { panic("{e}") }
+  var (restored, requests) = moved(ring, held, memory)
+  verify(restored.protected == stretches, "the stretches are back")
+  verify(requests[0].writer.remaining() == 3, "the cursor is where it was")
+  for request in take requests { restored.complete(edit memory, request) }
+  verify(driver.collect(memory) == Completion { tag: 0, written: u64(written) }, "it's counted")
+  for i in 1..slots {
+    verify(driver.collect(memory)?.tag == u32(i), "the order is kept")
+  }
+}
+
 fn main() {
   fullest_ring()
   longest_chain()
   longest_loop()
   fullest_close()
   longest_protected_chain()
+  fullest_default_save()
+  largest_save()
 }
