@@ -209,4 +209,4 @@ Once its lists have grown, a ring doesn't allocate. bench/main.stet times the ho
 | A header and 16 of 4096 bytes, indirect | 2.4 µs |
 | A loop, rejected at the default limit | 3.1 µs |
 
-Those rings protect nothing. One that does compares each writable buffer with every stretch, at about 1 ns for each pair, so list rings that lie side by side as one stretch.
+Those rings protect nothing. One that does looks each writable buffer up in a sorted index of its stretches, which `protect` and `restore` build.

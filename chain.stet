@@ -8,6 +8,7 @@ part proofs/chain
 
 import ./layout { Descriptor, Layout, descriptor_size, max_entries }
 import ./stream { Piece, Stream }
+import ./stretch_index { StretchIndex }
 
 // Why a chain was rejected. The guest finds the code in its completion.
 pub table Fault    | code: u16 | message: Str {
@@ -118,14 +119,14 @@ pub inline fn check_chain(
   chain: [Descriptor],
   memory_size: Size,
   ring: Layout,
-  protected: [Stretch],
+  protected: StretchIndex,
   max_bytes: Size,
   edit readable: Stream,
   edit writable: Stream,
 ) fails Fault {
   require readable.memory_size == memory_size, writable.memory_size == memory_size
   require readable.size == 0, writable.size == 0
-  claim succeeds == are_allowed(chain, memory_size, ring, protected, max_bytes)
+  claim succeeds == are_allowed(chain, memory_size, ring, protected.stretches, max_bytes)
   claim if succeeds {
     readable.pieces == old readable.pieces + pieces_of(chain, is_writable: false)
       and writable.pieces == old writable.pieces + pieces_of(chain, is_writable: true)
@@ -137,7 +138,7 @@ pub inline fn check_chain(
 
   for at, descriptor in chain {
     invariant readable.size + writable.size == chain[..at].sum(each => each.size) <= max_bytes
-    invariant chain[..at].all(each => is_good(each, memory_size, ring, protected))
+    invariant chain[..at].all(each => is_good(each, memory_size, ring, protected.stretches))
     invariant readable.pieces == old readable.pieces + pieces_of(chain[..at], is_writable: false)
     invariant writable.pieces == old writable.pieces + pieces_of(chain[..at], is_writable: true)
 
@@ -148,10 +149,7 @@ pub inline fn check_chain(
       // Otherwise a device's own writes could forge completions, or post requests without end,
       // on this ring or on another.
       if max(piece.address, ring.address) < min(piece.end(), ring.end()) { fail :overwrites_ring }
-      if protected.any(stretch => stretch.overlaps(piece.address, piece.end())) {
-        fail :overwrites_ring
-      }
-
+      if protected.overlaps(piece.address, piece.end()) { fail :overwrites_ring }
       writable.push(piece)
     } else {
       readable.push(piece)

@@ -25,7 +25,7 @@ fn walk(
   for i, descriptor in at_400 { descriptor.store(edit memory, 400 + 16 * i) }
   var chain = List<Descriptor>(), reads = Stream.new(memory.size), writes = Stream.new(memory.size)
   copy_chain(memory, ring, head, max_buffers, edit chain)
-  check_chain(chain, memory.size, ring, [], max_bytes, edit reads, edit writes)
+  check_chain(chain, memory.size, ring, StretchIndex.empty(), max_bytes, edit reads, edit writes)
   (pairs(reads), pairs(writes))
 }
 

@@ -17,6 +17,7 @@ import ./layout { Completion, Descriptor, Layout, Post, SlotCount }
 import ./reader
 import ./save { Save, SavedRequest }
 import ./stream { Stream }
+import ./stretch_index { StretchIndex }
 import ./writer
 
 pub type Fault = chain.Fault
@@ -52,6 +53,7 @@ pub unique type Ring {
   pub readonly taken: Int = 0,
   pub readonly completed: Int = 0,
   pub readonly announced: Int = 0,
+  index: StretchIndex = StretchIndex.empty(),
 
   // These only keep their room, so that a ring that has warmed up doesn't allocate.
   copied: List<Descriptor> = [],
@@ -59,6 +61,7 @@ pub unique type Ring {
 } where 0 <= announced <= completed <= taken, taken - completed <= layout.slots
   // So the ring's own counters and completions never land in a protected stretch.
   claim chain.misses_all(@layout.address, 128 + 40 * @layout.slots, @protected)
+  claim @index.stretches == @protected
 
 pub type SetupError = bad_slot_count | too_many_slots | outside_memory
 
@@ -127,13 +130,14 @@ pub fn Ring.place(self) -> Stretch {
 pub fn Ring.protect(edit self, stretches: [Stretch]) fails OverlapsRing {
   claim succeeds == chain.misses_all(@layout.address, 128 + 40 * @layout.slots, stretches)
   claim @protected == if succeeds { stretches } else { old @protected }
-  claim identical(self, Ring { ..old self, protected: @protected })
+  claim identical(self, Ring { ..old self, protected: @protected, index: @index })
 
   for stretch in stretches {
     if stretch.overlaps(@layout.address, @layout.end()) { fail OverlapsRing { stretch } }
   }
 
   @protected = stretches
+  @index = StretchIndex.new(stretches)
 }
 
 // How many requests have been accepted and not completed.
@@ -301,6 +305,7 @@ pub fn Ring.restore(memory: [u8], bytes: [u8], limits: Limits = Limits {}) -> (R
     layout: saved.layout,
     limits,
     protected: saved.protected,
+    index: StretchIndex.new(saved.protected),
     taken: saved.completed + saved.requests.size,
     completed: saved.completed,
     announced: saved.announced,
@@ -348,13 +353,14 @@ inline fn Ring.load_chain(
 ) fails Fault {
   chain.copy_chain(memory, @layout, head, @limits.max_buffers, edit @copied)
 
-  // The literal [] gives a ring that protects nothing a loop of its own, with no test of the list.
+  // The empty index gives a ring that protects nothing a loop of its own, with no test of the list.
   // That test would cost a chain of small buffers about 8%.
   (size, max_bytes) = (memory.size, @limits.max_bytes)
   if @protected.is_empty() {
-    chain.check_chain(@copied, size, @layout, [], max_bytes, edit readable, edit writable)
+    empty = StretchIndex.empty()
+    chain.check_chain(@copied, size, @layout, empty, max_bytes, edit readable, edit writable)
   } else {
-    chain.check_chain(@copied, size, @layout, @protected, max_bytes, edit readable, edit writable)
+    chain.check_chain(@copied, size, @layout, @index, max_bytes, edit readable, edit writable)
   }
 }
 

@@ -175,6 +175,25 @@ fn largest_save() {
   }
 }
 
+// Whoever makes a save chooses its list of stretches. A long one mustn't hang the host later.
+fn longest_restored_list() {
+  var memory = List.filled(4 << 20, u8(0))
+  var driver = Guest.new(edit memory, Layout { address: 0, slots: 1024 })
+  var ring = Ring.new(memory, 0, 1024)
+  ring.protect(List.filled_by(1 << 20, i => Stretch { address: u64((3 << 20) - 2 * i), size: 1 }))
+  var (restored, held) = moved(ring, [], memory)
+  buffers = List.filled_by(1024, i => writable(u64((1 << 20) + 2048 * i + 1), 1))
+  table = indirect(edit memory, 1 << 16, buffers)
+  began = Clock.monotonic()
+  for i in 0..1024 {
+    driver.post(edit memory, u32(i), 0, [table])
+    held.push(accept(edit restored, edit memory))
+    if Clock.monotonic() - began > 5s { panic("only {i + 1} posts were taken in 5 seconds") }
+  }
+
+  restored.close(held)
+}
+
 fn main() {
   fullest_ring()
   longest_chain()
@@ -183,4 +202,5 @@ fn main() {
   longest_protected_chain()
   fullest_default_save()
   largest_save()
+  longest_restored_list()
 }
