@@ -297,6 +297,19 @@ fn Request.saved(self) -> SavedRequest {
 // isn't trusted. `memory` has to be the guest's from the same moment, but only its size is read.
 pub fn Ring.restore(memory: [u8], bytes: [u8], limits: Limits = Limits {}) -> (Ring, List<Request>)
     fails RestoreError uses Random {
+  claim never panics
+
+  // Whatever the save holds, the ring has what its other calls require, and room for its counts.
+  claim if succeeds {
+    (ring, requests) = result
+    ring.layout.end() <= memory.size
+      and ring.layout.slots <= limits.max_slots
+      and ring.limits == limits
+      and ring.taken <= 1 << 62
+      and ring.in_flight() == requests.size
+      and every request in requests { request.is_safe_on(ring, memory.size) }
+  }
+
   saved = Save.decode(bytes)
   if not limits.allows(saved) { fail :over_limits }
   if not saved.lies_in(memory.size) { fail :outside_memory }
@@ -312,7 +325,10 @@ pub fn Ring.restore(memory: [u8], bytes: [u8], limits: Limits = Limits {}) -> (R
   }
 
   var requests = List<Request>()
-  for request in saved.requests {
+  for at, request in saved.requests {
+    invariant requests.size == at
+    invariant every each in requests { each.is_safe_on(ring, memory.size) }
+
     requests.push(Request.restore(request, memory.size, ring.id))
   }
 
@@ -327,6 +343,10 @@ fn Limits.allows(self, saved: Save) -> Bool {
 }
 
 fn Request.restore(saved: SavedRequest, memory_size: Size, ring_id: Int) -> Request {
+  proved require saved.reader.is_possible(), saved.reader.lies_in(memory_size)
+  proved require saved.writer.is_possible(), saved.writer.lies_in(memory_size)
+  proved require saved.byte_count() <= 1 << 56
+
   Request {
     reader: Reader.new(Stream.restore(saved.reader, memory_size)),
     writer: Writer.new(Stream.restore(saved.writer, memory_size), saved.tag, ring_id),
@@ -400,6 +420,18 @@ spec fn Ring.keeps_setup(self, before: Ring) -> Bool {
 spec fn misses(piece: Piece, ring: Layout) -> Bool {
   piece.address + piece.size <= ring.address
     or piece.address >= ring.address + 128 + 40 * ring.slots
+}
+
+// Whether it's the ring's own, is within its limits, stays in memory, and can't write the ring.
+spec fn Request.is_safe_on(self, ring: Ring, memory_size: Int) -> Bool {
+  pieces = @reader.pieces() + @writer.pieces()
+  @writer.ring_id == ring.id
+    and @reader.memory_size() == memory_size
+    and @writer.memory_size() == memory_size
+    and pieces.size <= ring.limits.max_buffers
+    and pieces.sum(piece => piece.size) <= ring.limits.max_bytes
+    and pieces.all(piece => piece.address + piece.size <= memory_size)
+    and @writer.pieces().all(piece => misses(piece, ring.layout))
 }
 
 spec fn Ring.next_tag(self, memory: [u8]) -> u32 {

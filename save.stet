@@ -65,6 +65,10 @@ fn stream_numbers(stream: SavedStream) -> List<u64> {
 
 // Reads a save that some ring could have given. It may be over any limit, or outside any memory.
 pub fn Save.decode(bytes: [u8]) -> Save fails RestoreError {
+  claim never panics
+  claim terminates
+  claim if succeeds { result.is_possible() }
+
   // The checksum comes first, so that a changed byte is damage even if it's in the version.
   if bytes.size < 12 { fail :damaged }
   body = bytes[..bytes.size - 4]
@@ -139,7 +143,7 @@ fn Input.number(edit self) -> u64? {
 
 // Whether some ring could have given it. A writer's buffer may lie in a protected stretch, since it
 // may have been accepted before that was protected.
-fn Save.is_possible(self) -> Bool {
+pub fn Save.is_possible(self) -> Bool {
   @announced <= @completed <= max_taken - @requests.size
     and @requests.size <= @layout.slots
     and @protected.all(stretch => not stretch.overlaps(@layout.address, @layout.end()))

@@ -115,9 +115,16 @@ pub fn Stream.saved(self) -> SavedStream { SavedStream { pieces: @pieces, positi
 // Makes the stream that was saved, over a memory of this size.
 pub fn Stream.restore(saved: SavedStream, memory_size: Size) -> Stream {
   proved require saved.is_possible(), saved.lies_in(memory_size), saved.size() <= 1 << 56
+  claim result.saved() == saved and result.memory_size == memory_size
+  claim terminates
 
   var stream = Stream.new(memory_size)
-  for piece in saved.pieces { stream.push(piece) }
+  for at, piece in saved.pieces {
+    invariant stream.pieces == saved.pieces[..at] and stream.position == 0
+
+    stream.push(piece)
+  }
+
   while stream.position < saved.position { _ = stream.advance(saved.position - stream.position) }
   stream
 }

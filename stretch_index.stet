@@ -14,16 +14,28 @@ data Span { start: Size, end: Size }
 // Empty stretches are left out, as are those inside an earlier one, so the spans' ends are in order
 // as well as their starts.
 pub type StretchIndex { pub readonly stretches: ProofOnly<List<Stretch>>, spans: List<Span> }
+  claim is_ascending(@spans)
+  claim every at in 0..top { covers(@spans, at) == protects(@stretches, at) }
 
 pub inline fn StretchIndex.empty() -> StretchIndex {
   StretchIndex { stretches: proof_only([]), spans: [] }
 }
 
 pub fn StretchIndex.new(stretches: [Stretch]) -> StretchIndex {
+  claim result.stretches == stretches
+
   var sorted = stretches.map(span_of)
   sorted.sort_by_int(span => span.start)
   var spans = List<Span>(), reach = 0
-  for span in sorted {
+  for i, span in sorted {
+    invariant is_ascending(spans) and every kept in spans { kept.end <= reach }
+    invariant every kept in spans {
+      every later in sorted[i..] { kept.start <= later.start }
+    }
+
+    invariant reach == (spans.last()?.end else 0)
+    invariant every at in 0..top { covers(spans, at) == covers(sorted[..i], at) }
+
     if span.end > max(span.start, reach) {
       spans.push(span)
       reach = span.end
@@ -40,6 +52,11 @@ fn span_of(stretch: Stretch) -> Span {
 
 // Whether any stretch has one of the addresses from `start` up to `end`.
 pub inline fn StretchIndex.overlaps(self, start: Int, end: Int) -> Bool {
+  proved require 0 <= start <= end <= top
+  claim result == not misses_all(start, end - start, @stretches)
+
+  proof shares_an_address(@spans, @stretches, start, end)
+
   // Most lists are this short, and a search would cost them about 3% of a request.
   if @spans.size <= 4 {
     return @spans.any(span => start < span.end and span.start < end) and start < end
@@ -47,4 +64,40 @@ pub inline fn StretchIndex.overlaps(self, start: Int, end: Int) -> Bool {
 
   count = @spans.partition_point(span => span.start < end)
   count > 0 and start < min(end, @spans[count - 1].end)
+}
+
+spec fn is_ascending(spans: [Span]) -> Bool {
+  every j in 0..spans.size {
+    spans[j].start < spans[j].end and every i in 0..j {
+      spans[i].start <= spans[j].start and spans[i].end <= spans[j].end
+    }
+  }
+}
+
+spec fn covers(spans: [Span], at: Int) -> Bool {
+  any span in spans { span.start <= at < span.end }
+}
+
+spec fn protects(stretches: [Stretch], at: Int) -> Bool {
+  any stretch in stretches { stretch.address <= at < stretch.address + stretch.size }
+}
+
+// Two ranges overlap exactly when the later start is in both.
+proof fn shares_an_address(spans: [Span], stretches: [Stretch], start: Int, end: Int) {
+  require 0 <= start <= end <= top
+  require every at in 0..top { covers(spans, at) == protects(stretches, at) }
+  claim misses_all(start, end - start, stretches)
+    == every span in spans { min(end, span.end) <= max(start, span.start) }
+
+  prove every span in spans {
+    at = max(start, span.start)
+    if at < min(end, span.end) { covers(spans, at) and protects(stretches, at) }
+  }
+
+  prove every stretch in stretches {
+    at = max(start, Int(stretch.address))
+    if at < min(end, stretch.address + stretch.size) {
+      protects(stretches, at) and covers(spans, at)
+    }
+  }
 }
