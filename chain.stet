@@ -136,7 +136,10 @@ pub inline fn check_chain(
     readable.size + writable.size == chain.sum(each => each.size)
   }
 
+  claim readable.pieces.size + writable.pieces.size <= chain.size
+
   for at, descriptor in chain {
+    invariant readable.pieces.size + writable.pieces.size <= at
     invariant readable.size + writable.size == chain[..at].sum(each => each.size) <= max_bytes
     invariant chain[..at].all(each => is_good(each, memory_size, ring, protected.stretches))
     invariant readable.pieces == old readable.pieces + pieces_of(chain[..at], is_writable: false)

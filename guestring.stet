@@ -16,7 +16,7 @@ import ./chain
 import ./layout { Completion, Descriptor, Layout, Post, SlotCount }
 import ./reader
 import ./save { Save, SavedRequest }
-import ./stream { Stream }
+import ./stream { SavedStream, Stream }
 import ./stretch_index { StretchIndex }
 import ./writer
 
@@ -204,6 +204,9 @@ pub fn Ring.next(edit self, edit memory: [u8]) -> Arrival? fails BadPostCount {
         .all(piece => chain.misses_all(piece.address, piece.size, @protected))
   }
 
+  // So a save that holds it will restore.
+  claim if succeeds and result is some(:accepted(request)) { request.is_safe_on(self, memory.size) }
+
   posted = memory.load_le32(@layout.posted_at())
   waiting = posted -% u32.wrap(@taken)
   if waiting == 0 { return none }
@@ -279,6 +282,7 @@ pub fn Ring.close(take self, take requests: List<Request>) {
 // requests may be listed in any order, and go on working, as the ring does.
 pub fn Ring.save(self, requests: [Request]) -> List<u8> {
   require requests.size == @in_flight(), requests.all(request => request.writer.ring_id == @id)
+  claim save.is_save_of(result, @state(requests))
 
   Save {
     layout: @layout,
@@ -310,7 +314,23 @@ pub fn Ring.restore(memory: [u8], bytes: [u8], limits: Limits = Limits {}) -> (R
       and every request in requests { request.is_safe_on(ring, memory.size) }
   }
 
+  // It gives just what the save holds, and refuses no save that a ring could give and that fits.
+  claim if succeeds { save.is_save_of(bytes, result.0.state(result.1)) }
+  claim if not save.has_checksum(bytes) { fails :damaged }
+  claim every state: Save {
+    if save.is_save_of(bytes, state) and state.is_possible() {
+      if not limits.allows(state) {
+        fails :over_limits
+      } else if not state.lies_in(memory.size) {
+        fails :outside_memory
+      } else {
+        succeeds and result.0.state(result.1) == state
+      }
+    }
+  }
+
   saved = Save.decode(bytes)
+  spec listed = saved.requests
   if not limits.allows(saved) { fail :over_limits }
   if not saved.lies_in(memory.size) { fail :outside_memory }
   ring = Ring {
@@ -326,7 +346,7 @@ pub fn Ring.restore(memory: [u8], bytes: [u8], limits: Limits = Limits {}) -> (R
 
   var requests = List<Request>()
   for at, request in saved.requests {
-    invariant requests.size == at
+    invariant requests.map(each => each.state()) == listed[..at]
     invariant every each in requests { each.is_safe_on(ring, memory.size) }
 
     requests.push(Request.restore(request, memory.size, ring.id))
@@ -423,15 +443,46 @@ spec fn misses(piece: Piece, ring: Layout) -> Bool {
 }
 
 // Whether it's the ring's own, is within its limits, stays in memory, and can't write the ring.
-spec fn Request.is_safe_on(self, ring: Ring, memory_size: Int) -> Bool {
+internal spec fn Request.is_safe_on(self, ring: Ring, memory_size: Int) -> Bool {
   pieces = @reader.pieces() + @writer.pieces()
   @writer.ring_id == ring.id
-    and @reader.memory_size() == memory_size
-    and @writer.memory_size() == memory_size
-    and pieces.size <= ring.limits.max_buffers
+    and @reader.memory_size() <= memory_size
+    and @writer.memory_size() <= memory_size
+    and pieces.size <= min(ring.limits.max_buffers, ring.layout.slots + 65535)
     and pieces.sum(piece => piece.size) <= ring.limits.max_bytes
     and pieces.all(piece => piece.address + piece.size <= memory_size)
     and @writer.pieces().all(piece => misses(piece, ring.layout))
+}
+
+// A ring whose requests are safe gives a save that no check of `restore` refuses.
+internal proof fn own_save_is_good(ring: Ring, requests: [Request], memory_size: Size) {
+  require ring.layout.end() <= memory_size, ring.layout.slots <= ring.limits.max_slots
+  require requests.size == ring.in_flight(), ring.taken <= 1 << 62
+  require every request in requests { request.is_safe_on(ring, memory_size) }
+
+  spec state = ring.state(requests)
+  claim state.is_possible()
+  claim ring.limits.allows(state)
+  claim state.lies_in(memory_size)
+}
+
+// All that a save has to keep.
+internal spec fn Ring.state(self, requests: [Request]) -> Save {
+  Save {
+    layout: @layout,
+    completed: @completed,
+    announced: @announced,
+    protected: @protected,
+    requests: requests.map(request => request.state()),
+  }
+}
+
+spec fn Request.state(self) -> SavedRequest {
+  SavedRequest {
+    tag: @writer.tag,
+    reader: SavedStream { pieces: @reader.pieces(), position: @reader.passed() },
+    writer: SavedStream { pieces: @writer.pieces(), position: @writer.written() },
+  }
 }
 
 spec fn Ring.next_tag(self, memory: [u8]) -> u32 {

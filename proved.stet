@@ -1,6 +1,6 @@
 // Claims about calls as their caller writes them.
 
-import ./guestring { BadPostCount, Ring }
+import ./guestring { BadPostCount, Request, RestoreError, Ring }
 import ./reader { Reader }
 import ./stream { left_in_piece }
 import ./writer { Writer, holds }
@@ -81,4 +81,35 @@ pub fn give_up_one(take ring: Ring, edit memory: [u8]) fails BadPostCount {
     :accepted(request) => ring.close([request])
     :rejected(_) => ring.close([])
   }
+}
+
+// A host saves a ring and restores it with the same limits. That works, and changes nothing but the
+// ring's id, so long as each request is as `next` gives it, wherever its cursors have moved since.
+pub fn save_and_restore(ring: Ring, requests: [Request], memory: [u8]) -> (Ring, List<Request>)
+    fails RestoreError {
+  require ring.layout.end() <= memory.size, ring.layout.slots <= ring.limits.max_slots
+  require requests.size == ring.in_flight(), ring.taken <= 1 << 62
+  proved require every request in requests { request.is_safe_on(ring, memory.size) }
+  claim never panics
+  claim succeeds
+  claim if succeeds {
+    (restored, twins) = result
+    restored.layout == ring.layout
+      and restored.limits == ring.limits
+      and restored.protected == ring.protected
+      and restored.taken == ring.taken
+      and restored.completed == ring.completed
+      and restored.announced == ring.announced
+      and twins.size == requests.size
+      and every i, twin in twins {
+        twin.writer.tag == requests[i].writer.tag
+          and twin.reader.pieces() == requests[i].reader.pieces()
+          and twin.reader.passed() == requests[i].reader.passed()
+          and twin.writer.pieces() == requests[i].writer.pieces()
+          and twin.writer.written() == requests[i].writer.written()
+      }
+  }
+
+  proof guestring.own_save_is_good(ring, requests, memory.size)
+  Ring.restore(memory, ring.save(requests), ring.limits)
 }

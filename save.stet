@@ -40,13 +40,23 @@ pub data Save {
 pub data SavedRequest { tag: u32, reader: SavedStream, writer: SavedStream }
 
 pub fn Save.encode(self) -> List<u8> {
+  claim is_save_of(result, self)
+
+  numbers = @numbers()
   var bytes = List<u8>()
-  for number in @numbers() { bytes.put_le64(number) }
+  for at, number in numbers {
+    invariant bytes.size == 8 * at and every i in 0..at { bytes.load_le64(8 * i) == numbers[i] }
+
+    bytes.put_le64(number)
+  }
+
   bytes.put_le32(crc.crc32(0, bytes))
   bytes
 }
 
 fn Save.numbers(self) -> List<u64> {
+  claim result == of_save(self)
+
   [version, u64(@layout.address), u64(@layout.slots), u64(@completed), u64(@announced)]
     + [u64(@protected.size)]
     + @protected.flat_map(stretch => [stretch.address, stretch.size])
@@ -55,10 +65,14 @@ fn Save.numbers(self) -> List<u64> {
 }
 
 fn SavedRequest.numbers(self) -> List<u64> {
+  claim result == of_request(self)
+
   [u64(@tag)] + stream_numbers(@reader) + stream_numbers(@writer)
 }
 
 fn stream_numbers(stream: SavedStream) -> List<u64> {
+  claim result == of_stream(stream)
+
   [u64(stream.position), u64(stream.pieces.size)]
     + stream.pieces.flat_map(piece => [u64(piece.address), u64(piece.size)])
 }
@@ -67,7 +81,13 @@ fn stream_numbers(stream: SavedStream) -> List<u64> {
 pub fn Save.decode(bytes: [u8]) -> Save fails RestoreError {
   claim never panics
   claim terminates
-  claim if succeeds { result.is_possible() }
+  claim if succeeds { result.is_possible() and is_save_of(bytes, result) }
+  claim every save: Save {
+    if is_save_of(bytes, save) and save.is_possible() { succeeds and result == save }
+  }
+
+  spec is_unknown = has_checksum(bytes) and bytes.load_le64(0) != 1
+  claim if is_unknown { fails :unknown_version } else { succeeds or fails :damaged }
 
   // The checksum comes first, so that a changed byte is damage even if it's in the version.
   if bytes.size < 12 { fail :damaged }
@@ -78,9 +98,9 @@ pub fn Save.decode(bytes: [u8]) -> Save fails RestoreError {
 
   numbers = List.filled_by(body.size / 8, i => body.load_le64(8 * i))
   var input = Input { rest: numbers[1..] }
-  save = input.save() else fail :damaged
-  if not input.rest.is_empty() or not save.is_possible() { fail :damaged }
-  save
+  decoded = input.save() else fail :damaged
+  if not input.rest.is_empty() or not decoded.is_possible() { fail :damaged }
+  decoded
 }
 
 // The numbers that haven't been read. Each method returns none if they run out, or if one doesn't
@@ -88,6 +108,11 @@ pub fn Save.decode(bytes: [u8]) -> Save fails RestoreError {
 type Input { rest: [u64] }
 
 fn Input.save(edit self) -> Save? {
+  claim if result is some(save) { [version] + old @rest == of_save(save) + @rest }
+  claim every save: Save {
+    if [version] + old @rest == of_save(save) { result == save and @rest.is_empty() }
+  }
+
   address = try Size.of(try @number())
   slots = try SlotCount.of(try @number())
   completed = try Int.of(try @number())
@@ -98,9 +123,22 @@ fn Input.save(edit self) -> Save? {
 }
 
 fn Input.stretches(edit self) -> List<Stretch>? {
+  claim if result is some(all) { old @rest == of_stretches(all) + @rest }
+  claim every all: List<Stretch> {
+    if begins(old @rest, of_stretches(all)) { result == all }
+  }
+
   count = try Size.of(try @number())
   var stretches = List<Stretch>()
-  for _ in 0..count {
+  for i in 0..count {
+    invariant stretches.size == i
+    invariant old @rest == [u64(count)] + stretches.flat_map(of_stretch) + @rest
+    invariant every all: List<Stretch> {
+      if begins(old @rest, of_stretches(all)) {
+        all.size == count and stretches == all[..i] and begins(@rest, all[i..].flat_map(of_stretch))
+      }
+    }
+
     address = try @number()
     size = try @number()
     stretches.push(Stretch { address, size })
@@ -110,29 +148,74 @@ fn Input.stretches(edit self) -> List<Stretch>? {
 }
 
 fn Input.requests(edit self) -> List<SavedRequest>? {
+  claim if result is some(all) { old @rest == of_requests(all) + @rest }
+  claim every all: List<SavedRequest> {
+    if begins(old @rest, of_requests(all)) { result == all }
+  }
+
   count = try Size.of(try @number())
   var requests = List<SavedRequest>()
-  for _ in 0..count {
-    tag = try u32.of(try @number())
-    reader = try @stream()
-    writer = try @stream()
-    requests.push(SavedRequest { tag, reader, writer })
+  for i in 0..count {
+    invariant requests.size == i
+    invariant old @rest == [u64(count)] + requests.flat_map(of_request) + @rest
+    invariant every all: List<SavedRequest> {
+      if begins(old @rest, of_requests(all)) {
+        all.size == count and requests == all[..i] and begins(@rest, all[i..].flat_map(of_request))
+      }
+    }
+
+    requests.push(try @request())
   }
 
   requests
 }
 
+fn Input.request(edit self) -> SavedRequest? {
+  claim if result is some(request) { old @rest == of_request(request) + @rest }
+  claim every request: SavedRequest {
+    if begins(old @rest, of_request(request)) { result == request }
+  }
+
+  tag = try u32.of(try @number())
+  reader = try @stream()
+  writer = try @stream()
+  SavedRequest { tag, reader, writer }
+}
+
 fn Input.stream(edit self) -> SavedStream? {
+  claim if result is some(stream) { old @rest == of_stream(stream) + @rest }
+  claim every stream: SavedStream {
+    if begins(old @rest, of_stream(stream)) { result == stream }
+  }
+
   position = try Size.of(try @number())
+  pieces = try @pieces()
+  SavedStream { pieces, position }
+}
+
+fn Input.pieces(edit self) -> List<Piece>? {
+  claim if result is some(all) { old @rest == of_pieces(all) + @rest }
+  claim every all: List<Piece> {
+    if begins(old @rest, of_pieces(all)) { result == all }
+  }
+
   count = try Size.of(try @number())
   var pieces = List<Piece>()
-  for _ in 0..count {
+  for i in 0..count {
+    invariant pieces.size == i
+    invariant old @rest == [u64(count)] + pieces.flat_map(of_piece) + @rest
+    invariant every all: List<Piece> {
+      if begins(old @rest, of_pieces(all)) {
+        all.size == count and pieces == all[..i] and begins(@rest, all[i..].flat_map(of_piece))
+      }
+    }
+
     address = try Size.of(try @number())
     size = try u32.of(try @number())
     pieces.push(Piece { address, size })
   }
 
-  SavedStream { pieces, position }
+  pieces
 }
 
 fn Input.number(edit self) -> u64? {
@@ -166,3 +249,54 @@ pub fn Save.lies_in(self, memory_size: Size) -> Bool {
 pub fn SavedRequest.byte_count(self) -> i128 { @reader.size() + @writer.size() }
 
 pub fn SavedRequest.buffer_count(self) -> Int { @reader.pieces.size + @writer.pieces.size }
+
+// The claims above are written in these terms, which take their layout from README.md.
+
+pub spec fn is_save_of(bytes: [u8], save: Save) -> Bool {
+  numbers = of_save(save)
+  bytes.size == 8 * numbers.size + 4
+    and (every i in 0..numbers.size { bytes.load_le64(8 * i) == numbers[i] })
+    and has_checksum(bytes)
+}
+
+pub spec fn has_checksum(bytes: [u8]) -> Bool {
+  bytes.size >= 12 and bytes.load_le32(bytes.size - 4) == crc.crc32_of(0, bytes[..bytes.size - 4])
+}
+
+pub proof fn a_changed_byte_shows(bytes: [u8], at: Int, byte: u8) {
+  require has_checksum(bytes), 0 <= at < bytes.size, byte != bytes[at]
+  claim not has_checksum(bytes.with_item_at(at, byte))
+
+  if at < bytes.size - 4 { crc.crc32_shows_change(0, bytes[..bytes.size - 4], at, byte) }
+}
+
+spec fn of_save(save: Save) -> List<u64> {
+  [1, u64(save.layout.address), u64(save.layout.slots), u64(save.completed), u64(save.announced)]
+    + of_stretches(save.protected)
+    + of_requests(save.requests)
+}
+
+spec fn of_stretches(all: [Stretch]) -> List<u64> {
+  [u64.wrap(all.size)] + all.flat_map(of_stretch)
+}
+
+spec fn of_stretch(stretch: Stretch) -> List<u64> { [stretch.address, stretch.size] }
+
+spec fn of_requests(all: [SavedRequest]) -> List<u64> {
+  [u64.wrap(all.size)] + all.flat_map(of_request)
+}
+
+spec fn of_request(request: SavedRequest) -> List<u64> {
+  [u64(request.tag)] + of_stream(request.reader) + of_stream(request.writer)
+}
+
+spec fn of_stream(stream: SavedStream) -> List<u64> {
+  [u64(stream.position)] + of_pieces(stream.pieces)
+}
+
+spec fn of_pieces(all: [Piece]) -> List<u64> { [u64.wrap(all.size)] + all.flat_map(of_piece) }
+spec fn of_piece(piece: Piece) -> List<u64> { [u64(piece.address), u64(piece.size)] }
+
+spec fn begins(numbers: [u64], first: [u64]) -> Bool {
+  first.size <= numbers.size and numbers[..first.size] == first
+}
