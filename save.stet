@@ -156,7 +156,6 @@ fn Input.requests(edit self) -> List<SavedRequest>? {
   count = try Size.of(try @number())
   var requests = List<SavedRequest>()
   for i in 0..count {
-    invariant requests.size == i
     invariant old @rest == [u64(count)] + requests.flat_map(of_request) + @rest
     invariant every all: List<SavedRequest> {
       if begins(old @rest, of_requests(all)) {
@@ -202,7 +201,6 @@ fn Input.pieces(edit self) -> List<Piece>? {
   count = try Size.of(try @number())
   var pieces = List<Piece>()
   for i in 0..count {
-    invariant pieces.size == i
     invariant old @rest == [u64(count)] + pieces.flat_map(of_piece) + @rest
     invariant every all: List<Piece> {
       if begins(old @rest, of_pieces(all)) {

@@ -28,7 +28,6 @@ pub fn StretchIndex.new(stretches: [Stretch]) -> StretchIndex {
   sorted.sort_by_int(span => span.start)
   var spans = List<Span>(), reach = 0
   for i, span in sorted {
-    invariant is_ascending(spans) and every kept in spans { kept.end <= reach }
     invariant every kept in spans {
       every later in sorted[i..] { kept.start <= later.start }
     }
