@@ -59,6 +59,8 @@ Guest memory is one slice, whose indexes are the guest's addresses. Pass the sam
 | `ring.complete(edit memory, request, status)` | Answers a request, with the count that its writer kept. |
 | `ring.take_notification(memory)` | Says whether to interrupt the guest. Call it after each batch of the two above. |
 | `ring.close(requests)` | Uses up the ring, and gives up its requests in flight, which you list in any order. It panics if one is missing, or is another ring's. |
+| `ring.save(requests)` | Returns the ring and its requests in flight as bytes, and changes nothing. It takes them in any order, and panics as `close` does. |
+| `Ring.restore(memory, save, limits)` | Returns a new ring and its requests, in the order they were listed, or fails with a `RestoreError`. `limits` has the same defaults as in `Ring.new`. |
 | `ring.in_flight()` | Counts the requests that you still have to complete or give up. |
 | `reader.next_chunk(memory, limit)` | Borrows the next contiguous bytes, without copying them. |
 | `reader.read`, `byte`, `le16`, `le32`, `le64`, `skip` | Copy out or pass over the next bytes, wherever the buffers split them. |
@@ -106,6 +108,47 @@ fn reset(edit ring: Ring?, edit held: List<Request>) {
 Closing is the only way to give up a request. It needs no guest memory, writes nothing, answers nothing and notifies nobody. Bytes that a device had already written stay.
 
 Once the new driver has cleared its rings, attach to them as you did at first. A new `Ring` protects nothing, so give it its list again. If a ring has moved, give the rings of the guest's other devices new lists too. The requests that they already hold keep their buffers, so finish those before you serve the ring in its new place.
+
+## Snapshots, and moving a guest
+A save has the ring's place, counts and protected stretches, and each request's tag, buffers and cursors. It has no payloads, and none of your device's own records, so keep those beside it, in the order in which you list the requests. A notification that's due is in it, but one that you've taken is yours to deliver.
+
+A save may be restored many times, and nothing checks these two duties:
+- **Pair a save with the guest's memory from the same moment.** Pause the guest and your devices while you take both.
+- **Serve that memory from only one of the rings,** whether the saved one or a restored one. Otherwise the guest gets two answers to a request.
+
+```stet
+data Snapshot { memory: List<u8>, save: List<u8> }
+
+// `held` has all of the ring's requests in flight, so first get back any that you've handed out.
+fn snapshot(ring: Ring, held: [Request], memory: [u8]) -> Snapshot {
+  Snapshot { memory: copy memory, save: ring.save(held) }
+}
+
+// This may run in another process. Each time, the new guest gets its own copy of the memory.
+fn resume(snapshot: Snapshot) -> (List<u8>, Ring, List<Request>) {
+  (ring, held) = Ring.restore(snapshot.memory, snapshot.save)
+  (snapshot.memory, ring, held)
+}
+
+// `send` has the other host call `resume`, and says whether it took the guest. If you can't tell,
+// stay paused until you can. After a failed move, just let the guest and your devices run again.
+fn move_guest(edit ring: Ring?, edit held: List<Request>, memory: [u8], send: fn(Snapshot) -> Bool) {
+  if ring is some(open) and send(snapshot(open, held, memory)) { reset(edit ring, edit held) }
+}
+```
+
+`reset` is the one above, which closes the ring. On the new host, finish the restored requests and poll the ring, since a post or a notification may be waiting. They belong to the new ring alone, and the old ring's to the old one.
+
+**If the guest has several rings, have each restored ring protect the others again,** as `attach` does, before you take a post. The checksum only catches accidents, so a forged save may have left them off its list. Its requests keep their buffers, even in a protected stretch.
+
+Restoring fails with the first of these that applies:
+
+| `RestoreError` | Because |
+|-|-|
+| `unknown_version` | the save's checksum is right, and its version isn't 1 |
+| `damaged` | it's cut short, followed by more bytes or changed, or no ring could have given it |
+| `over_limits` | the ring or a request is over your `Limits`. What was already read or written counts, and empty buffers don't |
+| `outside_memory` | the ring or a buffer, used or not, is outside the memory that you gave |
 
 ## The ring
 A ring of N slots takes 128 + 40N bytes, where N is a power of two up to 65536. The guest clears it before use. Numbers are little-endian, and the counters wrap at 2^32. Post number n and completion number n are each in slot n % N.
@@ -193,11 +236,18 @@ These hold whatever is in guest memory. Each is about one call, unless it names 
 - Taking a post on an idle ring and closing the ring with that request never panics.
 - A notification is given exactly when the threshold has been reached, and hadn't been at the last one. `next` and `complete` don't use one up.
 
-**Refused by the compiler:** a program that copies a request, drops one, completes one twice, or makes or retags a writer, and one that uses a closed ring, uses a request that it gave up, or gives up one that it completed. test/misuse.sh tries each of those.
+**Saves**
+- `save` returns the layout above, of the ring and of its requests in the order you listed them, and nothing else.
+- No bytes make `restore` panic, and reading them always ends. It can't write to memory.
+- A restored ring lies in memory, is within your limits, has taken at most 2^62 posts, and has just the requests that come with it. Each of those is its own, is within your limits, stays in memory, and can't write to the ring.
+- `restore` gives just what the bytes hold, and accepts only the bytes that `save` would give of its result. It fails with `damaged` if the checksum is wrong, which any one changed byte makes it.
+- Saving a ring and restoring it with the same memory and limits succeeds, and keeps its place, its three counts, its stretches, and each request's tag, buffers and cursors. That's for a ring that has taken at most 2^62 posts, and whose requests still have the buffers that `next` or `restore` gave them.
 
-**Only tested,** against a plain host with a guest that scribbles on its ring and reboots (tests/), and by examples: which fault is named, the default `Limits`, the values that the proof of `copy_from` leaves out, and whole runs of calls, such as closing with several requests, or that two rings which protect each other go idle. `write_in_place` is proved only for this package's own closures, and takes your `fill` at its word for how much it wrote. The stand-in guest is only tested. test/sizes.stet moves chunks of up to 8 MiB through the built code, and test/largest.stet runs the largest ring and chains.
+**Refused by the compiler:** a program that copies a request, drops one, completes one twice, or makes or retags a writer, and one that uses a closed ring, uses a request that it gave up, gives up one that it completed, or lists one twice in a save. test/misuse.sh tries each of those.
 
-**Checked at run time,** with a panic: that the memory still holds the ring, and hasn't shrunk since a cursor's request was accepted, that each chunk `write_in_place` lends is in it, that `fill` counts no more than its chunk, that `close` is given every request in flight, and that a request is completed or given up on the `Ring` that it came from, and not on one that replaced it or on another guest's. That goes by a random 63-bit id.
+**Only tested,** against a plain host with a guest that scribbles on its ring and reboots, and saves that are restored or forged along the way (tests/), and by examples: which fault is named, in a chain or a save, that a save which is cut short, padded or impossible is refused, that restoring's time and room follow the save's size, the default `Limits`, the values that the proof of `copy_from` leaves out, and whole runs of calls, such as closing with several requests, that two rings which protect each other go idle, or that a guest gets the same answers after a restore. `write_in_place` is proved only for this package's own closures, and takes your `fill` at its word for how much it wrote. The stand-in guest is only tested. test/sizes.stet moves chunks of up to 8 MiB through the built code, and test/largest.stet runs the largest ring, chains and saves.
+
+**Checked at run time,** with a panic: that the memory still holds the ring, and hasn't shrunk since a cursor's request was accepted, that each chunk `write_in_place` lends is in it, that `fill` counts no more than its chunk, that `close` and `save` are given every request in flight, and that a request is completed, saved or given up on the `Ring` that it came from, and not on one that replaced it, on one that was restored from it, or on another guest's. That goes by a random 63-bit id.
 
 ## Speed
 Once its lists have grown, a ring doesn't allocate. bench/main.stet times the host's whole share of a request, with the data in the cache. These are from one x86-64 core:
@@ -210,3 +260,5 @@ Once its lists have grown, a ring doesn't allocate. bench/main.stet times the ho
 | A loop, rejected at the default limit | 3.1 µs |
 
 Those rings protect nothing. One that does looks each writable buffer up in a sorted index of its stretches, which `protect` and `restore` build.
+
+The largest requests that the default limits allow, 1024 of 1024 buffers each, make a save of 17 MB. Saving takes about 80 ms, and restoring 15 ms. Restoring reads the save in a few passes, and sorts its stretches.
