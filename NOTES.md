@@ -1,21 +1,22 @@
 # Notes
 
 ## Open questions about the spec
-None.
+- Should the compiler make a host close every ring? Today a ring may be dropped, which gives up the requests that wait on it, just as closing it would. Refusing that would stop every host that drops a ring from compiling, even one that never puts a request back.
 
 ## Rules that must always hold
 1. Nothing that a guest puts in its memory can crash the host, hang it, or make it reach outside that memory. Where a guest has several rings, that relies on the host having each ring protect the others.
 2. A chain that loops, leaves guest memory or is too long is rejected, and none of its buffers is written. A good chain is accepted.
 3. Once a request is accepted, changing its descriptors has no effect on it.
 4. A device reads the readable buffers and writes the writable ones, in the chain's order, and touches nothing else.
-5. Each accepted request completes once, on the `Ring` that accepted it, in whatever order the device likes, with the exact count of bytes written. The one exception is a request that's given up when its ring is closed. No request is both completed and given up. A restored ring is a new `Ring` with requests of its own, and this holds for it and for the saved one, each by itself.
+5. Each accepted request completes once, on the `Ring` that accepted it, in whatever order the device likes, with the exact count of bytes written. The one exception is a request that's given up when its ring is closed. That includes one that's waiting, for which dropping the ring counts as closing it. No request is both completed and given up. A restored ring is a new `Ring` with requests of its own, and this holds for it and for the saved one, each by itself.
 6. The guest isn't notified before its threshold is reached, and is notified once it is.
-7. No request that's taken while a stretch is protected can write a byte of that stretch. A ring always protects its own place.
-8. Protecting, closing and saving cost nothing to a host that doesn't use them: they don't change its answers, or slow it down.
-9. A guest can't tell that its ring was saved and restored. With the same memory, limits and calls, every later answer and byte is the same. Saving changes nothing, and restoring writes nothing.
+7. No request that's taken while a stretch is protected can write a byte of that stretch. A request is taken once, when it's accepted, and not again when it comes back. A ring always protects its own place.
+8. Protecting, closing, saving and putting back cost nothing to a host that doesn't use them: they don't change its answers, or slow it down.
+9. A guest can't tell that its ring was saved and restored. With the same memory, limits and calls, every later answer and byte is the same, so requests that were waiting still wait, in the same order. Saving changes nothing, and restoring writes nothing.
 10. No save, however it was made, can crash or hang the host, then or later, or give a request that reaches outside guest memory or can write its own ring. As in rule 1, a guest with several rings relies on the host having each restored ring protect the others.
 11. Restoring takes time and room in proportion to the save's real size, whatever the save claims to hold.
 12. Saves outlive the program that made them, so a version's layout never changes.
+13. A guest can't tell a request that was put back from one that the device held all along. So a waiting request keeps its slot, and neither putting it back nor getting it again writes, answers or notifies.
 
 ## Other rules
 - "The length limit" is both `max_buffers` and `max_bytes`, and the host chooses both numbers.
@@ -32,9 +33,10 @@ None.
 - The host never looks at a tag, so two posts may share one.
 - A rejection's completion counts toward the threshold.
 - A threshold stands for the count nearest to the host's, so it can be up to 2^31 ahead. One that's set after it was passed still gets a notification, unless one has been given since. A cleared ring's threshold of 0 asks for none until the count wraps.
-- `BadPostCount` doesn't disable the ring. Requests in flight can still complete, and `next` works again if the guest mends its count.
+- `BadPostCount` doesn't disable the ring. Requests in flight can still complete or be put back, and `next` takes posts again if the guest mends its count.
 - Closing a ring leaves posts that weren't taken unanswered, and drops a notification that was due but not taken.
 - A save with several faults is named for the first of a wrong checksum, an unknown version, other damage, the limits, and leaving memory. So a changed byte is damage even if it's in the version.
 - A save has no empty buffers, so one that lay past the end of a smaller memory doesn't stop a restore.
-- A request is saved with the reader that it has at the time. If a device has put another request's there, restoring judges that reader and the writer as one chain.
+- A save has the waiting requests, which the host doesn't list. It's version 2 if there are any, and otherwise version 1, which older programs can restore.
+- A request is saved or put back with the reader that it has at the time. If a device has put another request's there, restoring judges that reader and the writer as one chain.
 - No real ring takes 2^62 posts, so a save that claims more is damaged. That leaves every restored ring 2^62 posts before a count overflows. One that was forged to start just below the line still works past it, but its saves no longer restore.
