@@ -39,7 +39,7 @@ internal inline fn Stretch.overlaps(self, start: Int, end: Int) -> Bool {
 
 // Replaces `chain` with a copy of the descriptors that start at `head`. If they end in an indirect
 // table, the table's descriptors take the place of the one that names it.
-pub fn copy_chain(
+pub inline fn copy_chain(
   memory: [u8],
   ring: Layout,
   head: u32,

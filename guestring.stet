@@ -1,7 +1,8 @@
 // The host side of a request ring that's shared with an untrusted guest.
 //
 // `Ring.next` takes a posted chain, and checks a private copy of it. The device uses the request's
-// reader and writer, and passes it to `Ring.complete`, at once or after later ones. On a reset,
+// reader and writer, and passes it to `Ring.complete`, at once or after later ones. If it can't
+// finish yet, `Ring.put_back` keeps the request for the next call of `next`. On a reset,
 // `Ring.close` gives up the requests that are left. `Ring.save` and `Ring.restore` carry a ring
 // and its requests to another process.
 //
@@ -12,6 +13,7 @@ pub module
 
 must only panic explicitly
 
+import hint
 import ./chain
 import ./layout { Completion, Descriptor, Layout, Post, SlotCount }
 import ./reader
@@ -33,9 +35,12 @@ pub type RestoreError = save.RestoreError
 // with `max_buffers` rounded up to a power of two.
 pub data Limits { max_slots: Size = 1024, max_buffers: Size = 1024, max_bytes: Size = 1 << 24 }
 
-// A chain that was accepted. It can't be copied or dropped, and only `Ring.complete` or
-// `Ring.close` uses it up.
+// A chain that was accepted. It can't be copied or dropped, and only `Ring.complete`,
+// `Ring.put_back` or `Ring.close` uses it up.
 pub unique type Request { pub reader: Reader, pub writer: Writer }
+
+// A request that was put back. It has no Writer, or no host could ever drop a Ring.
+type WaitingRequest { tag: u32, readable: Stream, writable: Stream }
 
 // A rejected chain has already been answered, so it's only reported for the host's log.
 pub type Arrival = accepted(Request) | rejected(Fault)
@@ -55,10 +60,15 @@ pub unique type Ring {
   pub readonly announced: Int = 0,
   index: StretchIndex = StretchIndex.empty(),
 
+  // In the order in which they were put back. Each has been taken, and still has its slot.
+  waiting_requests: List<WaitingRequest> = [],
+
   // These only keep their room, so that a ring that has warmed up doesn't allocate.
   copied: List<Descriptor> = [],
   spare: List<List<Piece>> = [],
-} where 0 <= announced <= completed <= taken, taken - completed <= layout.slots
+}
+  where 0 <= announced <= completed <= taken,
+    waiting_requests.size <= taken - completed <= layout.slots
   // So the ring's own counters and completions never land in a protected stretch.
   claim chain.misses_all(@layout.address, 128 + 40 * @layout.slots, @protected)
   claim @index.stretches == @protected
@@ -140,10 +150,14 @@ pub fn Ring.protect(edit self, stretches: [Stretch]) fails OverlapsRing {
   @index = StretchIndex.new(stretches)
 }
 
-// How many requests have been accepted and not completed.
-pub fn Ring.in_flight(self) -> Size { @taken - @completed }
+// How many requests have been accepted, and are neither completed nor waiting.
+pub fn Ring.in_flight(self) -> Size { @taken - @completed - @waiting() }
 
-// Takes the oldest post, or returns none if there isn't one. A failure changes nothing.
+// How many requests have been put back, and haven't come back yet.
+pub fn Ring.waiting(self) -> Size { @waiting_requests.size }
+
+// Returns the waiting request that was put back last. If there's none, it takes the oldest post, or
+// returns none if there isn't one. A failure changes nothing.
 pub fn Ring.next(edit self, edit memory: [u8]) -> Arrival? fails BadPostCount {
   require @layout.end() <= memory.size
   claim terminates
@@ -207,10 +221,15 @@ pub fn Ring.next(edit self, edit memory: [u8]) -> Arrival? fails BadPostCount {
   // So a save that holds it will restore.
   claim if succeeds and result is some(:accepted(request)) { request.is_safe_on(self, memory.size) }
 
+  if @waiting_requests.pop() is some(waiting) {
+    hint.cold_path()  // Without this, a small request that's never put back costs about 10% more.
+    return :accepted(waiting.into_request(@id))
+  }
+
   posted = memory.load_le32(@layout.posted_at())
-  waiting = posted -% u32.wrap(@taken)
-  if waiting == 0 { return none }
-  if waiting > @layout.slots - @in_flight() { fail BadPostCount { posted } }
+  untaken = posted -% u32.wrap(@taken)
+  if untaken == 0 { return none }
+  if untaken > @layout.slots - (@taken - @completed) { fail BadPostCount { posted } }
 
   post = Post.load(memory, @layout.post_at(u32.wrap(@taken)))
   prove post.tag == @next_tag(memory)
@@ -245,6 +264,20 @@ pub fn Ring.complete(edit self, edit memory: [u8], take request: Request, status
   @recycle(reader.stream, writer.finish())
 }
 
+// Keeps a request from this ring, as it is, for `next` to return before any post. It isn't given
+// the guest's memory, so the guest can't tell.
+pub fn Ring.put_back(edit self, take request: Request) {
+  require request.writer.ring_id == @id, @in_flight() > 0
+
+  Request { reader, writer } = take request
+  tag = writer.tag
+  @waiting_requests.push(WaitingRequest { tag, readable: reader.stream, writable: writer.finish() })
+}
+
+fn WaitingRequest.into_request(take self, ring_id: Int) -> Request {
+  Request { reader: Reader.new(@readable), writer: Writer.new(@writable, @tag, ring_id) }
+}
+
 // Says whether to interrupt the guest now: its threshold has been reached, and hadn't been at the
 // last notification. Call it after each batch of `next` and `complete` calls, since a rejection
 // counts too.
@@ -266,8 +299,8 @@ pub fn Ring.take_notification(edit self, memory: [u8]) -> Bool {
   is_due
 }
 
-// Gives up a ring and all of its requests in flight, in any order. It isn't given the guest's
-// memory, so it can't answer any of them.
+// Gives up a ring, its waiting requests, and all of those in flight, which may be listed in any
+// order. It isn't given the guest's memory, so it can't answer any of them.
 pub fn Ring.close(take self, take requests: List<Request>) {
   // Requests can't be copied, so this many of its own are all of them.
   require requests.size == @in_flight(), requests.all(request => request.writer.ring_id == @id)
@@ -282,6 +315,7 @@ pub fn Ring.close(take self, take requests: List<Request>) {
 // requests may be listed in any order, and go on working, as the ring does.
 pub fn Ring.save(self, requests: [Request]) -> List<u8> {
   require requests.size == @in_flight(), requests.all(request => request.writer.ring_id == @id)
+  require @waiting() == 0  // A save has no place for them yet.
   claim save.is_save_of(result, @state(requests))
 
   Save {

@@ -75,6 +75,32 @@ test "a ring can't be closed or saved without one of its requests, or with anoth
   expect_refusal(() => list_requests(is_save, has_seventh, has_eighth, has_stray))
 }
 
+// A ring has tag 8 in flight, and tag 7 waiting. Another has its own tag 8 in flight.
+fn with_one_waiting(mistake: fn(take Ring, take Request, take Ring)) {
+  var memory = List.filled(1000, u8(0))
+  var driver = Guest.new(edit memory, Layout { address: 0, slots: 8 })
+  var ring = Ring.new(memory, 0, 8) catch e { panic("{e}") }
+  seventh = accept(edit ring, edit memory, edit driver, 7)
+  eighth = accept(edit ring, edit memory, edit driver, 8)
+  ring.put_back(seventh)
+  (other_ring, _own) = one_in_flight(edit memory, 512, 8)
+  mistake(ring, eighth, other_ring)
+  panic("the mistake was let through")
+}
+
+test "a waiting request doesn't stand in for one that's left out of a close" {
+  expect_refusal(() => with_one_waiting((take ring, take _eighth, take _other_ring) => {
+    ring.close([])
+    panic("the list was accepted")
+  }))
+}
+
+test "a request can't be put back on another ring" {
+  expect_refusal(() => with_one_waiting((take _ring, take eighth, take other_ring) => {
+    other_ring.put_back(eighth)
+  }))
+}
+
 // Gives a ring the twin of its own request, from the ring that it was saved from or restored as.
 fn use_twin(is_on_restored: Bool, is_close: Bool) {
   var memory = List.filled(1000, u8(0))

@@ -1,0 +1,97 @@
+// A guest, its ring and the requests that its device holds, for tests that act as a host.
+
+import ../guest { Guest, readable, writable }
+import ../guestring { Request, Ring }
+import ../layout { Completion, Descriptor, Layout, SlotCount }
+
+// It takes 448 bytes.
+pub const shape = Layout { address: 0, slots: 8 }
+
+pub unique type Machine {
+  pub memory: List<u8>,
+  pub driver: Guest,
+  pub ring: Ring,
+  pub held: List<Request> = [],
+}
+
+pub fn Machine.new(slots: SlotCount = shape.slots) -> Machine {
+  var memory = List.filled(4096, u8(0))
+  driver = Guest.new(edit memory, Layout { ..shape, slots })
+  ring = Ring.new(memory, 0, u32(slots)) catch e { panic("{e}") }
+  Machine { memory, driver, ring }
+}
+
+// Takes a post, and returns its fault's code, or 0 if it was accepted.
+pub fn Machine.next(edit self) -> Int? {
+  arrival = @ring.next(edit @memory) catch e { panic("{e}") } else return none
+  match take arrival {
+    :accepted(request) => @held.push(request)
+    :rejected(fault) => return fault.code
+  }
+
+  0
+}
+
+pub fn Machine.accept(edit self, tag: u32, buffers: [Descriptor]) {
+  @driver.post(edit @memory, tag, 0, buffers)
+  expect @next() == 0
+}
+
+pub fn Machine.read(edit self, count: Size) -> Text {
+  var bytes = List.filled(count, u8(0))
+  @held[0].reader.read(@memory, edit bytes) catch e { panic("{e}") }
+  bytes.utf8_lossy()
+}
+
+pub fn Machine.write(edit self, text: Str) {
+  @held[0].writer.write(edit @memory, text) catch e { panic("{e}") }
+}
+
+fn Machine.release(edit self, tag: u32) -> Request {
+  at = @held.find_where(request => request.writer.tag == tag) else panic("it isn't held")
+  @held.remove(at)
+}
+
+pub fn Machine.complete(edit self, tag: u32, status: u16 = 0) {
+  request = @release(tag)
+  @ring.complete(edit @memory, request, status)
+}
+
+pub fn Machine.put_back(edit self, tag: u32) {
+  request = @release(tag)
+  @ring.put_back(request)
+}
+
+pub fn Machine.collect(edit self) -> Completion? { @driver.collect(@memory) }
+
+pub fn Machine.save(self) -> List<u8> { @ring.save(@held) }
+
+// Restores a save beside a copy of this machine's guest.
+pub fn Machine.restored(self, save: [u8]) -> Machine {
+  (ring, held) = Ring.restore(@memory, save) catch e { panic("{e}") }
+  Machine { memory: @memory, driver: @driver, ring, held }
+}
+
+pub fn Machine.moved(take self) -> Machine {
+  moved = @restored(@save())
+  @close()
+  moved
+}
+
+pub fn Machine.is_notified(edit self) -> Bool { @ring.take_notification(@memory) }
+
+pub fn Machine.close(take self) {
+  Machine { ring, held, .. } = take self
+  ring.close(held)
+}
+
+// Tag 7 has read "hel" of "hello", and has written "abc". Its descriptors have been overwritten.
+pub fn halfway() -> Machine {
+  var machine = Machine.new()
+  machine.memory[1000..1005].copy_from("hello")
+  machine.accept(7, [readable(1000, 2), readable(1002, 3), writable(2000, 2), writable(3000, 8)])
+  expect machine.read(3) == "hel"
+  machine.write("abc")
+  machine.memory[shape.descriptors_at()..shape.posts_at()].fill(255)
+  machine
+}
