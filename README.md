@@ -145,7 +145,7 @@ Restoring fails with the first of these that applies:
 
 | `RestoreError` | Because |
 |-|-|
-| `unknown_version` | the save's checksum is right, and its version isn't 1 |
+| `unknown_version` | the save's checksum is right, and its version isn't 1 or 2 |
 | `damaged` | it's cut short, followed by more bytes or changed, or no ring could have given it |
 | `over_limits` | the ring or a request is over your `Limits`. What was already read or written counts, and empty buffers don't |
 | `outside_memory` | the ring or a buffer, used or not, is outside the memory that you gave |
@@ -176,20 +176,22 @@ Flag 1 means that the chain goes on at `next`, and flag 2 that the buffer is wri
 | 8 `bad_table` | an indirect table's size is 0, or isn't a multiple of 16 |
 
 ## A save
-A save is a run of little-endian u64s, and then a little-endian u32, which is the CRC-32 of all the bytes before it, as gzip and zlib compute it. Any later version will also start with its number and end with that checksum. Version 1 has these numbers, with nothing between them:
+A save is a run of little-endian u64s, and then a little-endian u32, which is the CRC-32 of all the bytes before it, as gzip and zlib compute it. Any later version will also start with its number and end with that checksum. A save is version 2 if any request is waiting, and otherwise version 1. It has these numbers, with nothing between them:
 
 | Numbers | Hold |
 |-|-|
-| 1 | the version, which is 1 |
+| 1 | the version |
 | 2 | the ring's address, and its slots |
 | 1 | how many completions it has written. This count doesn't wrap |
 | 1 | what that count was at the last notification, or 0 if there hasn't been one |
 | 1 | S, how many stretches it protects |
 | 2S | each stretch's address and size, as `protect` was given them |
-| 1 | R, how many requests are in flight. The ring has taken R more posts than it has completed |
-| the rest | the R requests, in the order in which they were listed |
+| 1 | R, how many requests are in flight |
+| varies | the R requests, in the order in which they were listed. Version 1 ends here |
+| 1 | W, how many requests are waiting |
+| the rest | the W requests, in the order in which they were put back, so the last comes back first |
 
-Each request is its tag, then its reader, and then its writer. Both of those cursors are saved like this:
+The ring has taken one more post than it has completed for each request, whether in flight or waiting. Each request is its tag, then its reader, and then its writer. Both of those cursors are saved like this:
 
 | Numbers | Hold |
 |-|-|
@@ -198,7 +200,8 @@ Each request is its tag, then its reader, and then its writer. Both of those cur
 | 2B | each buffer's address and size, in the chain's order |
 
 No ring could give a save in which any of these is so, and it's damaged whatever its checksum:
-- Its slots aren't a power of two up to 65536, or it has more requests than slots.
+- Its slots aren't a power of two up to 65536, or it has more requests than slots, counting those that are waiting.
+- It's version 2, and W is 0.
 - It has taken more than 2^62 posts, or its last notification came after more completions than it has written.
 - A tag or a buffer's size is over 32 bits, or the address of the ring or a buffer is over 2^56.
 - A stretch or a writable buffer overlaps the ring.

@@ -311,11 +311,10 @@ pub fn Ring.close(take self, take requests: List<Request>) {
   }
 }
 
-// Returns the ring and all of its requests in flight as bytes, which README.md lays out. The
-// requests may be listed in any order, and go on working, as the ring does.
+// Returns the ring, its waiting requests and all of those in flight as bytes, which README.md lays
+// out. Those in flight may be listed in any order, and go on working, as the ring does.
 pub fn Ring.save(self, requests: [Request]) -> List<u8> {
   require requests.size == @in_flight(), requests.all(request => request.writer.ring_id == @id)
-  require @waiting() == 0  // A save has no place for them yet.
   claim save.is_save_of(result, @state(requests))
 
   Save {
@@ -324,6 +323,7 @@ pub fn Ring.save(self, requests: [Request]) -> List<u8> {
     announced: @announced,
     protected: @protected,
     requests: requests.map(request => request.saved()),
+    waiting: @waiting_requests.map(request => request.saved()),
   }.encode()
 }
 
@@ -331,8 +331,13 @@ fn Request.saved(self) -> SavedRequest {
   SavedRequest { tag: @writer.tag, reader: @reader.stream.saved(), writer: @writer.saved() }
 }
 
-// Makes a new ring from a save, with its requests in the order in which they were listed. The save
-// isn't trusted. `memory` has to be the guest's from the same moment, but only its size is read.
+fn WaitingRequest.saved(self) -> SavedRequest {
+  SavedRequest { tag: @tag, reader: @readable.saved(), writer: @writable.saved() }
+}
+
+// Makes a new ring from a save, with its requests in flight in the order in which they were listed.
+// Those that were waiting still are. The save isn't trusted. `memory` has to be the guest's from
+// the same moment, but only its size is read.
 pub fn Ring.restore(memory: [u8], bytes: [u8], limits: Limits = Limits {}) -> (Ring, List<Request>)
     fails RestoreError uses Random {
   claim never panics
@@ -373,9 +378,10 @@ pub fn Ring.restore(memory: [u8], bytes: [u8], limits: Limits = Limits {}) -> (R
     limits,
     protected: saved.protected,
     index: StretchIndex.new(saved.protected),
-    taken: saved.completed + saved.requests.size,
+    taken: saved.completed + saved.unanswered(),
     completed: saved.completed,
     announced: saved.announced,
+    waiting_requests: saved.waiting.map(request => WaitingRequest.restore(request, memory.size)),
   }
 
   var requests = List<Request>()
@@ -383,7 +389,7 @@ pub fn Ring.restore(memory: [u8], bytes: [u8], limits: Limits = Limits {}) -> (R
     invariant requests.map(each => each.state()) == listed[..at]
     invariant every each in requests { each.is_safe_on(ring, memory.size) }
 
-    requests.push(Request.restore(request, memory.size, ring.id))
+    requests.push(WaitingRequest.restore(request, memory.size).into_request(ring.id))
   }
 
   (ring, requests)
@@ -391,19 +397,23 @@ pub fn Ring.restore(memory: [u8], bytes: [u8], limits: Limits = Limits {}) -> (R
 
 fn Limits.allows(self, saved: Save) -> Bool {
   saved.layout.slots <= @max_slots
-    and saved.requests.all(
-      each => each.buffer_count() <= @max_buffers and each.byte_count() <= @max_bytes
-    )
+    and saved.requests.all(request => @allows_request(request))
+    and saved.waiting.all(request => @allows_request(request))
 }
 
-fn Request.restore(saved: SavedRequest, memory_size: Size, ring_id: Int) -> Request {
+fn Limits.allows_request(self, saved: SavedRequest) -> Bool {
+  saved.buffer_count() <= @max_buffers and saved.byte_count() <= @max_bytes
+}
+
+fn WaitingRequest.restore(saved: SavedRequest, memory_size: Size) -> WaitingRequest {
   proved require saved.reader.is_possible(), saved.reader.lies_in(memory_size)
   proved require saved.writer.is_possible(), saved.writer.lies_in(memory_size)
   proved require saved.byte_count() <= 1 << 56
 
-  Request {
-    reader: Reader.new(Stream.restore(saved.reader, memory_size)),
-    writer: Writer.new(Stream.restore(saved.writer, memory_size), saved.tag, ring_id),
+  WaitingRequest {
+    tag: saved.tag,
+    readable: Stream.restore(saved.reader, memory_size),
+    writable: Stream.restore(saved.writer, memory_size),
   }
 }
 
@@ -508,6 +518,7 @@ internal spec fn Ring.state(self, requests: [Request]) -> Save {
     announced: @announced,
     protected: @protected,
     requests: requests.map(request => request.state()),
+    waiting: @waiting_requests.map(request => request.state()),
   }
 }
 
@@ -516,6 +527,14 @@ spec fn Request.state(self) -> SavedRequest {
     tag: @writer.tag,
     reader: SavedStream { pieces: @reader.pieces(), position: @reader.passed() },
     writer: SavedStream { pieces: @writer.pieces(), position: @writer.written() },
+  }
+}
+
+spec fn WaitingRequest.state(self) -> SavedRequest {
+  SavedRequest {
+    tag: @tag,
+    reader: SavedStream { pieces: @readable.pieces, position: @readable.position },
+    writer: SavedStream { pieces: @writable.pieces, position: @writable.position },
   }
 }
 

@@ -8,7 +8,9 @@ import ./chain { Stretch }
 import ./layout { Layout, SlotCount, max_entries }
 import ./stream { Piece, SavedStream }
 
-const version: u64 = 1
+// A save has the second version only if a request is waiting, so older programs can read the rest.
+const first_version: u64 = 1
+const version_with_waiting: u64 = 2
 
 // At one post a nanosecond, a ring would take 146 years to get here. A count that was forged to be
 // much higher would soon overflow.
@@ -27,14 +29,16 @@ RestoreError is Shown {
   }
 }
 
-// A ring and its requests in flight. The ring has taken `completed` posts, and one more for each
-// request. Its id and its limits are left out, since a restored ring has its own.
+// A ring, its requests in flight and those that are waiting. The ring has taken `completed` posts,
+// and one more for each of those. Its id and its limits are left out, since a restored ring has its
+// own.
 pub data Save {
   layout: Layout,
   completed: Int,
   announced: Int,
   protected: List<Stretch>,
   requests: List<SavedRequest>,
+  waiting: List<SavedRequest>,
 } where 0 <= announced, 0 <= completed
 
 pub data SavedRequest { tag: u32, reader: SavedStream, writer: SavedStream }
@@ -57,11 +61,18 @@ pub fn Save.encode(self) -> List<u8> {
 fn Save.numbers(self) -> List<u64> {
   claim result == of_save(self)
 
+  version = if @waiting.is_empty() { first_version } else { version_with_waiting }
   [version, u64(@layout.address), u64(@layout.slots), u64(@completed), u64(@announced)]
     + [u64(@protected.size)]
     + @protected.flat_map(stretch => [stretch.address, stretch.size])
-    + [u64(@requests.size)]
-    + @requests.flat_map(request => request.numbers())
+    + request_numbers(@requests)
+    + if @waiting.is_empty() { [] } else { request_numbers(@waiting) }
+}
+
+fn request_numbers(requests: [SavedRequest]) -> List<u64> {
+  claim result == of_requests(requests)
+
+  [u64(requests.size)] + requests.flat_map(request => request.numbers())
 }
 
 fn SavedRequest.numbers(self) -> List<u64> {
@@ -86,19 +97,20 @@ pub fn Save.decode(bytes: [u8]) -> Save fails RestoreError {
     if is_save_of(bytes, save) and save.is_possible() { succeeds and result == save }
   }
 
-  spec is_unknown = has_checksum(bytes) and bytes.load_le64(0) != 1
+  spec is_unknown = has_checksum(bytes) and not (1 <= bytes.load_le64(0) <= 2)
   claim if is_unknown { fails :unknown_version } else { succeeds or fails :damaged }
 
   // The checksum comes first, so that a changed byte is damage even if it's in the version.
   if bytes.size < 12 { fail :damaged }
   body = bytes[..bytes.size - 4]
   if crc.crc32(0, body) != bytes.load_le32(body.size) { fail :damaged }
-  if body.load_le64(0) != version { fail :unknown_version }
+  version = body.load_le64(0)
+  if version != first_version and version != version_with_waiting { fail :unknown_version }
   if body.size % 8 != 0 { fail :damaged }
 
   numbers = List.filled_by(body.size / 8, i => body.load_le64(8 * i))
   var input = Input { rest: numbers[1..] }
-  decoded = input.save() else fail :damaged
+  decoded = input.save(version) else fail :damaged
   if not input.rest.is_empty() or not decoded.is_possible() { fail :damaged }
   decoded
 }
@@ -107,7 +119,8 @@ pub fn Save.decode(bytes: [u8]) -> Save fails RestoreError {
 // fit its field. No count is trusted: a list only grows by an item that has been read.
 type Input { rest: [u64] }
 
-fn Input.save(edit self) -> Save? {
+fn Input.save(edit self, version: u64) -> Save? {
+  proved require version == first_version or version == version_with_waiting
   claim if result is some(save) { [version] + old @rest == of_save(save) + @rest }
   claim every save: Save {
     if [version] + old @rest == of_save(save) { result == save and @rest.is_empty() }
@@ -119,7 +132,13 @@ fn Input.save(edit self) -> Save? {
   announced = try Int.of(try @number())
   protected = try @stretches()
   requests = try @requests()
-  Save { layout: Layout { address, slots }, completed, announced, protected, requests }
+  var waiting = List<SavedRequest>()
+  if version == version_with_waiting {
+    waiting = try @requests()
+    if waiting.is_empty() { return none }
+  }
+
+  Save { layout: Layout { address, slots }, completed, announced, protected, requests, waiting }
 }
 
 fn Input.stretches(edit self) -> List<Stretch>? {
@@ -225,11 +244,14 @@ fn Input.number(edit self) -> u64? {
 // Whether some ring could have given it. A writer's buffer may lie in a protected stretch, since it
 // may have been accepted before that was protected.
 pub fn Save.is_possible(self) -> Bool {
-  @announced <= @completed <= max_taken - @requests.size
-    and @requests.size <= @layout.slots
+  @announced <= @completed <= max_taken - @unanswered()
+    and @unanswered() <= @layout.slots
     and @protected.all(stretch => not stretch.overlaps(@layout.address, @layout.end()))
     and @requests.all(request => request.is_possible(@layout))
+    and @waiting.all(request => request.is_possible(@layout))
 }
+
+pub fn Save.unanswered(self) -> Int { @requests.size + @waiting.size }
 
 fn SavedRequest.is_possible(self, ring: Layout) -> Bool {
   // The longest chain fills the ring's table, whose last entry names a full indirect one.
@@ -241,7 +263,12 @@ fn SavedRequest.is_possible(self, ring: Layout) -> Bool {
 
 pub fn Save.lies_in(self, memory_size: Size) -> Bool {
   @layout.end() <= memory_size
-    and @requests.all(each => each.reader.lies_in(memory_size) and each.writer.lies_in(memory_size))
+    and @requests.all(request => request.lies_in(memory_size))
+    and @waiting.all(request => request.lies_in(memory_size))
+}
+
+fn SavedRequest.lies_in(self, memory_size: Size) -> Bool {
+  @reader.lies_in(memory_size) and @writer.lies_in(memory_size)
 }
 
 pub fn SavedRequest.byte_count(self) -> i128 { @reader.size() + @writer.size() }
@@ -269,9 +296,11 @@ pub proof fn a_changed_byte_shows(bytes: [u8], at: Int, byte: u8) {
 }
 
 spec fn of_save(save: Save) -> List<u64> {
-  [1, u64(save.layout.address), u64(save.layout.slots), u64(save.completed), u64(save.announced)]
+  [if save.waiting.is_empty() { u64(1) } else { 2 }]
+    + [u64(save.layout.address), u64(save.layout.slots), u64(save.completed), u64(save.announced)]
     + of_stretches(save.protected)
     + of_requests(save.requests)
+    + if save.waiting.is_empty() { [] } else { of_requests(save.waiting) }
 }
 
 spec fn of_stretches(all: [Stretch]) -> List<u64> {

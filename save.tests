@@ -13,6 +13,10 @@ fn sample() -> PlainSave {
   PlainSave { completed: 5, announced: 2, protected: [(512, 448)], requests: [request] }
 }
 
+fn with_waiting(waiting: [PlainRequest]) -> PlainSave {
+  PlainSave { ..sample(), version: 2, waiting }
+}
+
 fn with_writer(passed: i128, buffers: [(i128, i128)]) -> PlainSave {
   PlainSave { requests: [PlainRequest { writer: PlainCursor { passed, buffers } }] }
 }
@@ -39,7 +43,7 @@ test "a save reads back as it was written" {
 }
 
 test "another version is unknown if its checksum is right, whatever follows its number" {
-  version_number = each(u64(0), 2, (1 << 32) + 1)
+  version_number = each(u64(0), 3, (1 << 32) + 1, (1 << 32) + 2)
   expect Save.decode(
     PlainSave { ..sample(), version: version_number }.bytes()
   ) fails :unknown_version
@@ -50,7 +54,7 @@ test "another version is unknown if its checksum is right, whatever follows its 
 }
 
 test "a save that's cut short or padded is damaged, even with a new checksum" {
-  bytes = sample().bytes()
+  bytes = each(sample(), with_waiting(sample().requests)).bytes()
   body = bytes[..bytes.size - 4]
   for size in 0..body.size {
     expect Save.decode(with_checksum(body[..size])) fails :damaged
@@ -111,4 +115,34 @@ test "more buffers than the longest chain has is damage" {
   possible = copy longest
   longest.requests[0].reader.buffers.push((1000, 1))
   expect_edge(possible, longest)
+}
+
+test "a save is version 2 exactly when a request is waiting" {
+  one_waiting = with_waiting([PlainRequest {}])
+  expect_edge(one_waiting, with_waiting([]))
+  var numbers = each(sample(), one_waiting).numbers()
+  numbers[0] = 3 - numbers[0]
+  expect Save.decode(save_of(numbers)) fails :damaged
+}
+
+test "a huge count of waiting requests is damage, and isn't given room" {
+  var numbers = with_waiting([PlainRequest {}]).numbers()
+  numbers[sample().numbers().size] = each(1 << 32, 1 << 47, 1 << 56, 1 << 63, most)
+  expect Save.decode(save_of(numbers)) fails :damaged
+}
+
+test "a waiting request takes up a slot, and counts as a post that was taken" {
+  expect_edge(
+    with_waiting(List.filled(7, PlainRequest {})),
+    with_waiting(List.filled(8, PlainRequest {})),
+  )
+
+  latest = PlainSave { ..with_waiting([PlainRequest {}]), completed: (1 << 62) - 2 }
+  expect_edge(latest, PlainSave { ..latest, completed: (1 << 62) - 1 })
+}
+
+test "a waiting request that no chain could have given is damage" {
+  impossible =
+    each(with_writer(0, [(444, 4)]), with_reader(5, [(1000, 4)]), with_reader(0, [(9, 0)]))
+  expect_edge(with_waiting(with_writer(4, [(448, 4)]).requests), with_waiting(impossible.requests))
 }

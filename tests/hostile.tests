@@ -303,7 +303,7 @@ fn World.forge_cursor(edit self) -> PlainCursor {
 // goes on from what it says.
 fn World.forge(edit self) {
   var forged = @plain_save()
-  forged.version = @mostly(1, [0, 2])
+  forged.version = @mostly(1, [0, 2, 3])
   forged.slots = @mostly(@host.slots, [0, 3, 2048, 1 << 17])
   forged.address = @mostly(ring_at, [memory_size - 100, 1 << 56, (1 << 64) - 1])
   forged.announced = @mostly(@host.announced, [@host.completed, @host.completed + 1])

@@ -32,6 +32,12 @@ pub fn Machine.next(edit self) -> Int? {
   0
 }
 
+// Asks for the next post, which mustn't be rejected, and returns its tag.
+pub fn Machine.next_tag(edit self) -> u32? {
+  expect (try @next()) == 0
+  @held[@held.size - 1].writer.tag
+}
+
 pub fn Machine.accept(edit self, tag: u32, buffers: [Descriptor]) {
   @driver.post(edit @memory, tag, 0, buffers)
   expect @next() == 0

@@ -88,9 +88,10 @@ fn with_one_waiting(mistake: fn(take Ring, take Request, take Ring)) {
   panic("the mistake was let through")
 }
 
-test "a waiting request doesn't stand in for one that's left out of a close" {
+test "a waiting request doesn't stand in for one that's left out of a close or a save" {
+  is_save = each(false, true)
   expect_refusal(() => with_one_waiting((take ring, take _eighth, take _other_ring) => {
-    ring.close([])
+    if is_save { _ = ring.save([]) } else { ring.close([]) }
     panic("the list was accepted")
   }))
 }

@@ -18,21 +18,27 @@ pub data PlainSave {
   announced: i128 = 0,
   protected: List<(i128, i128)> = [],
   requests: List<PlainRequest> = [],
+  // Only version 2 has these.
+  waiting: List<PlainRequest> = [],
 }
 
 pub fn PlainSave.numbers(self) -> List<i128> {
   var numbers: List<i128> = [@version, @address, @slots, @completed, @announced]
   add_pairs(edit numbers, @protected)
-  numbers.push(@requests.size)
-  for request in @requests {
+  add_requests(edit numbers, @requests)
+  if @version == 2 { add_requests(edit numbers, @waiting) }
+  numbers
+}
+
+fn add_requests(edit numbers: List<i128>, requests: [PlainRequest]) {
+  numbers.push(requests.size)
+  for request in requests {
     numbers.push(request.tag)
     for cursor in [request.reader, request.writer] {
       numbers.push(cursor.passed)
       add_pairs(edit numbers, cursor.buffers)
     }
   }
-
-  numbers
 }
 
 fn add_pairs(edit numbers: List<i128>, pairs: [(i128, i128)]) {
@@ -68,9 +74,9 @@ pub fn PlainSave.verdict(
   max_buffers: Int,
   max_bytes: Int,
 ) -> Text {
-  if @version != 1 { return "unknown_version" }
+  if @version != 1 and @version != 2 { return "unknown_version" }
   if @is_damaged() { return "damaged" }
-  chains = @requests.map(request => request.reader.buffers + request.writer.buffers)
+  chains = (@requests + @waiting).map(request => request.reader.buffers + request.writer.buffers)
   if @slots > max_slots { return "over_limits" }
   for buffers in chains {
     if buffers.size > max_buffers or total(buffers) > max_bytes { return "over_limits" }
@@ -84,14 +90,16 @@ pub fn PlainSave.verdict(
 }
 
 fn PlainSave.is_damaged(self) -> Bool {
+  requests = @requests + @waiting
+  if @version == 2 and @waiting.is_empty() { return true }
   if not List.filled_by(17, power => i128(1) << power).has(@slots) { return true }
-  if @requests.size > @slots or @address > 1 << 56 { return true }
-  if @completed + @requests.size > 1 << 62 or @announced > @completed { return true }
-  for (address, size) in @protected + @requests.flat_map(request => request.writer.buffers) {
+  if requests.size > @slots or @address > 1 << 56 { return true }
+  if @completed + requests.size > 1 << 62 or @announced > @completed { return true }
+  for (address, size) in @protected + requests.flat_map(request => request.writer.buffers) {
     if max(address, @address) < min(address + size, @address + 128 + 40 * @slots) { return true }
   }
 
-  @requests.any(request => {
+  requests.any(request => {
     request.tag >= 1 << 32
       or request.reader.buffers.size + request.writer.buffers.size > @slots + 65535
       or request.reader.is_damaged()

@@ -5,12 +5,6 @@ import ../guestring { BadPostCount, Stretch }
 import ../layout { Completion }
 import ./machine { Machine, halfway }
 
-// Asks for the next post, which mustn't be rejected, and returns its tag.
-fn Machine.next_tag(edit self) -> u32? {
-  expect (try @next()) == 0
-  @held[@held.size - 1].writer.tag
-}
-
 fn Machine.expect_no_arrival(edit self) {
   if @ring.next(edit @memory) is some(_arrival) { panic("something arrived") }
 }

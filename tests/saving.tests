@@ -4,7 +4,7 @@ import ../guest { Guest, readable, writable }
 import ../guestring { Limits, Ring, Stretch }
 import ../layout { Completion }
 import ./machine { Machine, halfway, shape }
-import ./plain_save { PlainCursor, PlainRequest, PlainSave }
+import ./plain_save { PlainCursor, PlainRequest, PlainSave, save_of }
 
 test "a save is laid out as README says, and has no payloads, empty buffers or ring id" {
   var machine = Machine.new()
@@ -239,4 +239,53 @@ test "the old ring and each restored one finish their own requests" {
   second.close()
   third.close()
   first.close()
+}
+
+test "a save with waiting requests is version 2, and has them after those in flight" {
+  var machine = Machine.new()
+  for tag in 1..=3 { machine.accept(u32(tag), [writable(1000, 4)]) }
+  machine.write("a")
+  without_waiting = machine.save()
+  machine.put_back(3)
+  machine.put_back(1)
+  expect machine.save() == save_of(
+    [2, 0, 8, 0, 0, 0]
+      + [1, 2, 0, 0, 0, 1, 1000, 4]
+      + [2, 3, 0, 0, 0, 1, 1000, 4, 1, 0, 0, 1, 1, 1000, 4]
+  )
+
+  for tag in [1, 3] { expect machine.next_tag() == u32(tag) }
+  machine.held.swap(0, 1)
+  expect machine.save() == without_waiting and without_waiting.load_le64(0) == 1
+  machine.close()
+}
+
+test "requests that were waiting still wait after a restore, in order and with their cursors" {
+  var first = halfway()
+  for tag in 8..=9 { first.accept(u32(tag), [writable(1000, 4)]) }
+  first.driver.post(edit first.memory, 10, 0, [writable(1000, 4)])
+  first.put_back(9)
+  first.put_back(7)
+  var machine = first.moved()
+  expect machine.ring.in_flight() == 1 and machine.ring.waiting() == 2
+  machine.complete(8)
+  for tag in [7, 9, 10] { expect machine.next_tag() == u32(tag) }
+  expect machine.next() is none and machine.read(2) == "lo"
+  machine.write("de")
+  machine.complete(7)
+  expect machine.collect() == Completion { tag: 8 }
+  expect machine.collect() == Completion { tag: 7, written: 5 }
+  expect machine.memory[3000..3003].utf8() == "cde" and machine.memory.load_le32(64) == 4
+  machine.close()
+}
+
+test "a waiting request has to be in memory and within the limits, as one in flight does" {
+  var machine = halfway()
+  machine.put_back(7)
+  save = machine.save()
+  machine.close()
+  expect try_restore(save, 3007) fails :outside_memory
+  over = each(Limits { max_buffers: 3 }, Limits { max_bytes: 14 })
+  expect try_restore(save, limits: over) fails :over_limits
+  expect try_restore(save, 3008, Limits { max_buffers: 4, max_bytes: 15 }) succeeds
 }
