@@ -1,6 +1,7 @@
 // Runs the package and the plain host side by side, each on its own copy of a guest's memory. The
 // guest keeps rewriting its descriptors and counters, and the two must agree on every byte. Now and
-// then the ring is saved and restored, which to the plain host is nothing at all.
+// then the ring is saved and restored, or a request is put back, which to the plain host is nothing
+// at all.
 
 import random { Rng }
 import ../guestring { Limits, Request, Ring, Stretch, TooShort, ring_after }
@@ -25,6 +26,8 @@ unique type World {
   host: Host,
   expected_memory: List<u8>,
   expected: List<Expected> = [],
+  // The plain host's device keeps these on a side list, where the package's puts them back.
+  set_aside: List<Expected> = [],
   // Which fault codes have come up, with 0 for acceptance.
   outcomes: Set<Int> = Set(),
   // How restoring a forged save has ended.
@@ -110,7 +113,23 @@ fn World.protect(edit self) {
   expect is_allowed
 }
 
+fn World.put_back(edit self, which: Int) {
+  @ring.put_back(@requests.remove(which))
+  @set_aside.push(@expected.remove(which))
+}
+
+fn World.get_back(edit self, take expected: Expected) {
+  arrival = @ring.next(edit @memory) catch e { panic("{e}") } else panic("nothing came back")
+  match take arrival {
+    :accepted(request) => @requests.push(request)
+    :rejected(fault) => panic("{fault}")
+  }
+
+  @expected.push(expected)
+}
+
 fn World.next(edit self) {
+  if @set_aside.pop() is some(expected) { return @get_back(expected) }
   waiting = @host.waiting(@expected_memory)
   is_overfull = waiting + @expected.size > @host.slots
   arrival = @ring.next(edit @memory) catch _ {
@@ -247,20 +266,27 @@ fn World.reboot(edit self) {
   replace(edit @ring, fresh).close(held)
   @host.reset()
   @expected.clear()
+  @set_aside.clear()
 }
 
 fn World.plain_save(self) -> PlainSave {
   PlainSave {
+    version: if @set_aside.is_empty() { 1 } else { 2 },
     address: @host.address,
     slots: @host.slots,
     completed: @host.completed,
     announced: @host.announced,
     protected: @host.protected,
-    requests: @expected.map(expected => PlainRequest {
-      tag: expected.tag,
-      reader: cursor_of(expected.whole.readable, expected.chain.readable),
-      writer: cursor_of(expected.whole.writable, expected.chain.writable),
-    }),
+    requests: @expected.map(plain_request),
+    waiting: @set_aside.map(plain_request),
+  }
+}
+
+fn plain_request(expected: Expected) -> PlainRequest {
+  PlainRequest {
+    tag: expected.tag,
+    reader: cursor_of(expected.whole.readable, expected.chain.readable),
+    writer: cursor_of(expected.whole.writable, expected.chain.writable),
   }
 }
 
@@ -303,7 +329,6 @@ fn World.forge_cursor(edit self) -> PlainCursor {
 // goes on from what it says.
 fn World.forge(edit self) {
   var forged = @plain_save()
-  forged.version = @mostly(1, [0, 2, 3])
   forged.slots = @mostly(@host.slots, [0, 3, 2048, 1 << 17])
   forged.address = @mostly(ring_at, [memory_size - 100, 1 << 56, (1 << 64) - 1])
   forged.announced = @mostly(@host.announced, [@host.completed, @host.completed + 1])
@@ -314,7 +339,9 @@ fn World.forge(edit self) {
 
   if forged.requests.size > 0 and @rng.chance(0.7) { _ = forged.requests.remove(0) }
   tag = @mostly(@rng.below(1 << 32), [1 << 32])
-  forged.requests.push(PlainRequest { tag, reader: @forge_cursor(), writer: @forge_cursor() })
+  request = PlainRequest { tag, reader: @forge_cursor(), writer: @forge_cursor() }
+  if @rng.chance(0.3) { forged.waiting.push(request) } else { forged.requests.push(request) }
+  forged.version = @mostly(if forged.waiting.is_empty() { 1 } else { 2 }, [0, 2, 3])
 
   verdict = forged.verdict(memory_size, 1024, @host.max_buffers, @host.max_bytes)
   @verdicts.add(verdict)
@@ -326,6 +353,7 @@ fn World.forge(edit self) {
   expect verdict == "restored"
   @host.resume(forged)
   @expected = forged.requests.map(expected_of)
+  @set_aside = forged.waiting.map(expected_of)
 }
 
 fn expected_of(request: PlainRequest) -> Expected {
@@ -343,7 +371,7 @@ fn expected_of(request: PlainRequest) -> Expected {
 
 fn World.step(edit self) {
   held = @requests.size
-  match @rng.below(21) {
+  match @rng.below(24) {
     0 | 1 => @scribble()
     2 => expect @ring.take_notification(@memory) == @host.take_notification(@expected_memory)
     3 if held > 0 => @complete(@rng.below(held))
@@ -356,6 +384,7 @@ fn World.step(edit self) {
     18 => @protect()
     19 => @save()
     20 => @forge()
+    21 | 22 if held > 0 => @put_back(@rng.below(held))
     else => @next()
   }
 }
@@ -367,12 +396,14 @@ fn run(seed: Int) -> (Set<Int>, Set<Text>) {
     // This comes late, since a new ring's counters are far from wrapping.
     if step == 400 { world.reboot() } else { world.step() }
     expect world.memory == world.expected_memory and world.ring.in_flight() == world.expected.size
+    expect world.ring.waiting() == world.set_aside.size
     for i, expected in world.expected {
       expect world.requests[i].reader.remaining() == expected.chain.readable.size
       expect world.requests[i].writer.remaining() == expected.chain.writable.size
     }
   }
 
+  while world.set_aside.size > 0 { world.next() }
   while world.requests.size > 0 { world.complete(0) }
   expect world.memory == world.expected_memory
   World { requests, outcomes, verdicts, .. } = take world

@@ -162,7 +162,7 @@ pub fn Host.reset(edit self) {
 
 // Goes on from a save of a ring in the same place.
 pub fn Host.resume(edit self, save: PlainSave) {
-  @taken = Int(save.completed) + save.requests.size
+  @taken = Int(save.completed) + save.requests.size + save.waiting.size
   @completed = Int(save.completed)
   @announced = Int(save.announced)
   @protected = save.protected
