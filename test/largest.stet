@@ -175,6 +175,38 @@ fn largest_save() {
   }
 }
 
+// Every slot waits at once, and the first has the longest chain. That one is put back a million
+// times, which would take far too long if it were copied. The ring is then moved.
+fn fullest_wait() {
+  var (memory, driver, ring) = start()
+  buffer = writable(buffers_at, 1)
+  table = indirect(edit memory, table_at, List.filled(slots, buffer))
+  driver.post(edit memory, 0, 0, List.filled(slots - 1, buffer) + [table])
+  var held: List<Request> = [accept(edit ring, edit memory)]
+  for i in 1..slots {
+    driver.post(edit memory, u32(i), 0, [buffer])
+    held.push(accept(edit ring, edit memory))
+  }
+
+  while held.pop() is some(request) { ring.put_back(request) }
+  began = Clock.monotonic()
+  for _ in 0..1 << 20 {
+    request = accept(edit ring, edit memory)
+    ring.put_back(request)
+    if Clock.monotonic() - began > 5s { panic("putting back is slow") }
+  }
+
+  var (restored, none_held) = moved(ring, held, memory)
+  none_held.drop_empty()
+  verify(restored.waiting() == slots and restored.in_flight() == 0, "they're all still waiting")
+  for i in 0..slots {
+    request = accept(edit restored, edit memory)
+    verify(request.writer.remaining() == if i == 0 { 2 * slots - 1 } else { 1 }, "it has its bytes")
+    restored.complete(edit memory, request)
+    verify(driver.collect(memory) == Completion { tag: u32(i) }, "the order is kept")
+  }
+}
+
 // Whoever makes a save chooses its list of stretches. A long one mustn't hang the host later.
 fn longest_restored_list() {
   var memory = List.filled(4 << 20, u8(0))
@@ -202,5 +234,6 @@ fn main() {
   longest_protected_chain()
   fullest_default_save()
   largest_save()
+  fullest_wait()
   longest_restored_list()
 }

@@ -1,6 +1,6 @@
 #!/bin/sh
 # Checks that the compiler refuses a device that could complete a request twice, or never, or that
-# uses a ring or a request after a close.
+# uses a ring or a request after a close, or a request that it has put back.
 
 folder=$(mkdir -p tmp && mktemp -d tmp/misuse_XXXXXX) || exit 1
 trap 'rm -rf "$folder"' EXIT
@@ -147,6 +147,25 @@ END
 refused "dropping a request that was saved" not-finished <<END
   held: List<Request> = [request]
   _ = ring.save(held)
+END
+
+check_device <<END || complain "putting a request back is allowed"
+  ring.put_back(request)
+END
+
+refused "putting a request back twice" use-after-move <<END
+  ring.put_back(request)
+  ring.put_back(request)
+END
+
+refused "completing a request that's waiting" use-after-move <<END
+  ring.put_back(request)
+  ring.complete(edit memory, request)
+END
+
+refused "listing a request that's waiting in a close" use-after-move <<END
+  ring.put_back(request)
+  ring.close([request])
 END
 
 exit $status
