@@ -117,6 +117,7 @@ pub fn Ring.new(memory: [u8], address: u64, slots: u32, limits: Limits = Limits 
       and result.limits == limits
       and result.protected.is_empty()
       and result.taken == 0
+      and result.waiting() == 0
   }
 
   slot_count = SlotCount.of(slots) else fail :bad_slot_count
@@ -164,11 +165,25 @@ pub fn Ring.next(edit self, edit memory: [u8]) -> Arrival? fails BadPostCount {
   claim @keeps_setup(old self) and @announced == old @announced
   claim only_ring_changed(old memory, memory, @layout)
 
+  // A waiting request comes back as it was put back, whatever memory holds, and nothing else
+  // changes.
+  spec was_waiting = old @waiting_requests
+  claim identical(@waiting_requests, was_waiting[..max(was_waiting.size - 1, 0)])
+  claim if was_waiting.last() is some(last) {
+    succeeds
+      and result is some(:accepted(request))
+      and last.stands_for(request)
+      and request.writer.ring_id == @id
+      and memory == old memory
+      and identical(self, Ring { ..old self, waiting_requests: @waiting_requests })
+  }
+
   // No post is passed over, and none is taken unless the guest has made it and has a slot for it.
   spec ahead = ((old memory).load_le32(old @layout.address) - old @taken).floor_mod(1 << 32)
-  claim fails == (ahead + old @taken - old @completed > @layout.slots)
-  claim if succeeds { (result is none) == (ahead == 0) }
-  claim if succeeds and result is not none {
+  spec asks_guest = was_waiting.is_empty()
+  claim fails == (asks_guest and ahead + old @taken - old @completed > @layout.slots)
+  claim if succeeds { (result is none) == (asks_guest and ahead == 0) }
+  claim if asks_guest and succeeds and result is not none {
     @taken == old @taken + 1 and memory.load_le32(@layout.address + 64) == @taken % (1 << 32)
   } else {
     memory == old memory and @taken == old @taken and @completed == old @completed
@@ -182,7 +197,7 @@ pub fn Ring.next(edit self, edit memory: [u8]) -> Arrival? fails BadPostCount {
       and same_except(old memory, memory, @layout.address + 64, 8, @answer_at(old @completed), 16)
   }
 
-  claim if succeeds and result is some(:accepted(request)) {
+  claim if asks_guest and succeeds and result is some(:accepted(request)) {
     @completed == old @completed
       and same_except(old memory, memory, @layout.address + 64, 4, 0, 0)
       and request.writer.tag == tag
@@ -194,13 +209,13 @@ pub fn Ring.next(edit self, edit memory: [u8]) -> Arrival? fails BadPostCount {
 
   // A post is accepted exactly when its chain is good, and then the cursors have its buffers.
   spec buffers = (old self).next_buffers(old memory)
-  claim if succeeds and result is some(arrival) {
+  claim if asks_guest and succeeds and result is some(arrival) {
     (arrival is :accepted(_))
       == (buffers is some(all)
         and chain.are_allowed(all, memory.size, @layout, @protected, @limits.max_bytes))
   }
 
-  claim if succeeds and result is some(:accepted(request)) {
+  claim if asks_guest and succeeds and result is some(:accepted(request)) {
     buffers is some(all)
       and request.reader.pieces() == chain.pieces_of(all, is_writable: false)
       and request.writer.pieces() == chain.pieces_of(all, is_writable: true)
@@ -208,7 +223,7 @@ pub fn Ring.next(edit self, edit memory: [u8]) -> Arrival? fails BadPostCount {
 
   // Whatever the guest posts, no cursor leaves its memory, and no device can write to the ring or
   // to a protected stretch.
-  claim if succeeds and result is some(:accepted(request)) {
+  claim if asks_guest and succeeds and result is some(:accepted(request)) {
     request.reader.memory_size() == memory.size
       and request.writer.memory_size() == memory.size
       and request.reader.pieces().all(piece => piece.address + piece.size <= memory.size)
@@ -219,7 +234,11 @@ pub fn Ring.next(edit self, edit memory: [u8]) -> Arrival? fails BadPostCount {
   }
 
   // So a save that holds it will restore.
-  claim if succeeds and result is some(:accepted(request)) { request.is_safe_on(self, memory.size) }
+  claim if (old self).waiting_are_safe(memory.size)
+      and succeeds
+      and result is some(:accepted(request)) {
+    request.is_safe_on(self, memory.size)
+  }
 
   if @waiting_requests.pop() is some(waiting) {
     hint.cold_path()  // Without this, a small request that's never put back costs about 10% more.
@@ -251,6 +270,7 @@ pub fn Ring.complete(edit self, edit memory: [u8], take request: Request, status
   require @layout.end() <= memory.size
   require request.writer.ring_id == @id, @in_flight() > 0
   claim @keeps_setup(old self) and @announced == old @announced and @taken == old @taken
+  claim identical(@waiting_requests, old @waiting_requests)
   claim only_ring_changed(old memory, memory, @layout)
   claim same_except(old memory, memory, @layout.address + 68, 4, @answer_at(old @completed), 16)
   claim @has_answered(memory, old @completed, Completion {
@@ -268,6 +288,15 @@ pub fn Ring.complete(edit self, edit memory: [u8], take request: Request, status
 // the guest's memory, so the guest can't tell.
 pub fn Ring.put_back(edit self, take request: Request) {
   require request.writer.ring_id == @id, @in_flight() > 0
+  claim identical(self, Ring { ..old self, waiting_requests: @waiting_requests })
+  claim @waiting() == (old self).waiting() + 1 and @in_flight() == (old self).in_flight() - 1
+  claim identical(@waiting_requests[..@waiting() - 1], old @waiting_requests)
+  claim @waiting_requests[@waiting() - 1].stands_for(old request)
+  claim every size: Size {
+    if (old self).waiting_are_safe(size) and (old request).is_safe_on(old self, size) {
+      @waiting_are_safe(size)
+    }
+  }
 
   Request { reader, writer } = take request
   tag = writer.tag
@@ -291,6 +320,7 @@ pub fn Ring.take_notification(edit self, memory: [u8]) -> Bool {
   claim result == (old @announced < reached and @completed - reached < 1 << 31)
   claim @announced == if result { @completed } else { old @announced }
   claim @keeps_setup(old self) and @taken == old @taken and @completed == old @completed
+  claim identical(@waiting_requests, old @waiting_requests)
 
   // The threshold wraps, so it stands for whichever count is nearest to `completed`.
   passed_by = i32.wrap(u32.wrap(@completed) -% memory.load_le32(@layout.threshold_at()))
@@ -350,6 +380,7 @@ pub fn Ring.restore(memory: [u8], bytes: [u8], limits: Limits = Limits {}) -> (R
       and ring.limits == limits
       and ring.taken <= 1 << 62
       and ring.in_flight() == requests.size
+      and ring.waiting_are_safe(memory.size)
       and every request in requests { request.is_safe_on(ring, memory.size) }
   }
 
@@ -488,14 +519,42 @@ spec fn misses(piece: Piece, ring: Layout) -> Bool {
 
 // Whether it's the ring's own, is within its limits, stays in memory, and can't write the ring.
 internal spec fn Request.is_safe_on(self, ring: Ring, memory_size: Int) -> Bool {
-  pieces = @reader.pieces() + @writer.pieces()
   @writer.ring_id == ring.id
     and @reader.memory_size() <= memory_size
     and @writer.memory_size() <= memory_size
-    and pieces.size <= min(ring.limits.max_buffers, ring.layout.slots + 65535)
-    and pieces.sum(piece => piece.size) <= ring.limits.max_bytes
+    and is_safe_chain(@reader.pieces(), @writer.pieces(), ring.layout, ring.limits, memory_size)
+}
+
+// Whether each waiting request will be safe when it comes back.
+internal spec fn Ring.waiting_are_safe(self, memory_size: Int) -> Bool {
+  every request in @waiting_requests { request.is_safe_on(@layout, @limits, memory_size) }
+}
+
+spec fn WaitingRequest.is_safe_on(self, ring: Layout, limits: Limits, memory_size: Int) -> Bool {
+  @readable.memory_size <= memory_size
+    and @writable.memory_size <= memory_size
+    and is_safe_chain(@readable.pieces, @writable.pieces, ring, limits, memory_size)
+}
+
+spec fn is_safe_chain(
+  readable: [Piece],
+  writable: [Piece],
+  ring: Layout,
+  limits: Limits,
+  memory_size: Int,
+) -> Bool {
+  pieces = readable + writable
+  pieces.size <= min(limits.max_buffers, ring.slots + 65535)
+    and pieces.sum(piece => piece.size) <= limits.max_bytes
     and pieces.all(piece => piece.address + piece.size <= memory_size)
-    and @writer.pieces().all(piece => misses(piece, ring.layout))
+    and writable.all(piece => misses(piece, ring))
+}
+
+// Whether it has the request's tag, buffers and cursors.
+spec fn WaitingRequest.stands_for(self, request: Request) -> Bool {
+  @state() == request.state()
+    and @readable.memory_size == request.reader.memory_size()
+    and @writable.memory_size == request.writer.memory_size()
 }
 
 // A ring whose requests are safe gives a save that no check of `restore` refuses.
@@ -503,6 +562,7 @@ internal proof fn own_save_is_good(ring: Ring, requests: [Request], memory_size:
   require ring.layout.end() <= memory_size, ring.layout.slots <= ring.limits.max_slots
   require requests.size == ring.in_flight(), ring.taken <= 1 << 62
   require every request in requests { request.is_safe_on(ring, memory_size) }
+  require ring.waiting_are_safe(memory_size)
 
   spec state = ring.state(requests)
   claim state.is_possible()

@@ -49,13 +49,17 @@ pub fn fill_from(
 // panic, so neither later call requires anything of a request that `next` doesn't give it.
 pub fn serve_one(edit ring: Ring, edit memory: [u8], reply: [u8], status: u16) fails BadPostCount {
   require ring.layout.end() <= memory.size, ring.taken < Int.max_value()
+  proved require ring.waiting_are_safe(memory.size)
   claim never panics
   claim ring.in_flight() == (old ring).in_flight()
 
-  // Nor can any post make it change a protected byte, such as one of another ring's.
-  claim every stretch in old ring.protected {
-    every at in 0..memory.size {
-      if stretch.address <= at < stretch.address + stretch.size { memory[at] == (old memory)[at] }
+  // Nor can any post make it change a protected byte, such as one of another ring's. A request
+  // that was waiting may, since it keeps a buffer that has been protected since.
+  claim if (old ring).waiting() == 0 {
+    every stretch in old ring.protected {
+      every at in 0..memory.size {
+        if stretch.address <= at < stretch.address + stretch.size { memory[at] == (old memory)[at] }
+      }
     }
   }
 
@@ -68,6 +72,28 @@ pub fn serve_one(edit ring: Ring, edit memory: [u8], reply: [u8], status: u16) f
       ring.complete(edit memory, request, status)
     }
     :rejected(_) => {}
+  }
+}
+
+// A device puts a request back, and asks for the next post. Whatever the guest's memory holds by
+// then, all is as if the device had held the request.
+pub fn put_back_and_ask(edit ring: Ring, edit memory: [u8], take request: Request) -> Request {
+  require ring.layout.end() <= memory.size
+  require request.writer.ring_id == ring.id, ring.in_flight() > 0
+  claim never panics
+  claim identical(ring, old ring) and memory == old memory
+  claim result.writer.tag == old request.writer.tag
+    and result.writer.ring_id == ring.id
+    and result.writer.pieces() == (old request).writer.pieces()
+    and result.writer.written() == (old request).writer.written()
+    and result.writer.memory_size() == (old request).writer.memory_size()
+    and result.reader.has_moved(old request.reader, 0)
+
+  ring.put_back(request)
+  arrival = ring.next(edit memory) catch _ { panic("it can't fail") } else panic("one is waiting")
+  match take arrival {
+    :accepted(returned) => returned
+    :rejected(_) => panic("it isn't checked again")
   }
 }
 
@@ -90,6 +116,7 @@ pub fn save_and_restore(ring: Ring, requests: [Request], memory: [u8]) -> (Ring,
   require ring.layout.end() <= memory.size, ring.layout.slots <= ring.limits.max_slots
   require requests.size == ring.in_flight(), ring.taken <= 1 << 62
   proved require every request in requests { request.is_safe_on(ring, memory.size) }
+  proved require ring.waiting_are_safe(memory.size)
   claim never panics
   claim succeeds
   claim if succeeds {
@@ -100,6 +127,7 @@ pub fn save_and_restore(ring: Ring, requests: [Request], memory: [u8]) -> (Ring,
       and restored.taken == ring.taken
       and restored.completed == ring.completed
       and restored.announced == ring.announced
+      and restored.state(twins).waiting == ring.state(requests).waiting
       and twins.size == requests.size
       and every i, twin in twins {
         twin.writer.tag == requests[i].writer.tag
