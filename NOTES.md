@@ -37,6 +37,5 @@
 - Closing a ring leaves posts that weren't taken unanswered, and drops a notification that was due but not taken.
 - A save with several faults is named for the first of a wrong checksum, an unknown version, other damage, the limits, and leaving memory. So a changed byte is damage even if it's in the version.
 - A save has no empty buffers, so one that lay past the end of a smaller memory doesn't stop a restore.
-- A save has the waiting requests, which the host doesn't list. It's version 2 if there are any, and otherwise version 1, which older programs can restore.
 - A request is saved or put back with the reader that it has at the time. If a device has put another request's there, restoring judges that reader and the writer as one chain.
 - No real ring takes 2^62 posts, so a save that claims more is damaged. That leaves every restored ring 2^62 posts before a count overflows. One that was forged to start just below the line still works past it, but its saves no longer restore.

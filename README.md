@@ -55,13 +55,15 @@ Guest memory is one slice, whose indexes are the guest's addresses. Pass the sam
 | `Ring.new(memory, address, slots, limits)` | Attaches to a ring, or fails with a `SetupError`. By default, `Limits` allows a ring 1024 slots, and a chain 1024 buffers and 16 MiB. |
 | `ring.protect(stretches)` | Replaces the list of stretches that no writable buffer may overlap. It fails with `OverlapsRing`, and keeps the old list, if one overlaps this ring. |
 | `ring.place()` | Returns the `Stretch { address, size }` that the ring takes up. |
-| `ring.next(edit memory)` | Takes the oldest post, and returns `:accepted(request)`, `:rejected(fault)` or none. A rejected post has already been answered. It fails with `BadPostCount` if the guest's count is impossible. |
+| `ring.next(edit memory)` | Takes the oldest post, and returns `:accepted(request)`, `:rejected(fault)` or none. A rejected post has already been answered. It fails with `BadPostCount` if the guest's count is impossible. While any request is waiting, it returns one of those instead. |
 | `ring.complete(edit memory, request, status)` | Answers a request, with the count that its writer kept. |
 | `ring.take_notification(memory)` | Says whether to interrupt the guest. Call it after each batch of the two above. |
-| `ring.close(requests)` | Uses up the ring, and gives up its requests in flight, which you list in any order. It panics if one is missing, or is another ring's. |
-| `ring.save(requests)` | Returns the ring and its requests in flight as bytes, and changes nothing. It takes them in any order, and panics as `close` does. |
-| `Ring.restore(memory, save, limits)` | Returns a new ring and its requests, in the order they were listed, or fails with a `RestoreError`. `limits` has the same defaults as in `Ring.new`. |
-| `ring.in_flight()` | Counts the requests that you still have to complete or give up. |
+| `ring.put_back(request)` | Hands a request in flight back to the ring, where it waits for `next`. It panics if the request is another ring's. |
+| `ring.close(requests)` | Uses up the ring, and gives up its requests. You list those in flight, in any order, and not those that are waiting. It panics if one is missing, or is another ring's. |
+| `ring.save(requests)` | Returns the ring and its requests as bytes, and changes nothing. It takes the same list as `close`, and panics as that does. |
+| `Ring.restore(memory, save, limits)` | Returns a new ring and its requests in flight, in the order they were listed, or fails with a `RestoreError`. Those that were waiting still are. `limits` has the same defaults as in `Ring.new`. |
+| `ring.in_flight()` | Counts the requests that you hold, and still have to complete, put back or give up. |
+| `ring.waiting()` | Counts the requests that were put back, and haven't come back yet. |
 | `reader.next_chunk(memory, limit)` | Borrows the next contiguous bytes, without copying them. |
 | `reader.read`, `byte`, `le16`, `le32`, `le64`, `skip` | Copy out or pass over the next bytes, wherever the buffers split them. |
 | `writer.write_in_place(edit memory, count, fill)` | Lends you up to `count` bytes to fill, a chunk at a time, and returns how many you wrote. `fill(offset, edit chunk)` returns how many it wrote at the chunk's start, and a short count ends the call. If it fails, none of that chunk counts, so report a partial write by its count. |
@@ -72,8 +74,45 @@ A cursor that's asked for more than it has left fails with `TooShort`, and chang
 
 ## Three limits to know before you write a device
 - **Passing the right guest's memory is your duty.** Nothing detects another guest's, so a call would read that guest's bytes or write into them, with no error.
-- **A copied reader may outlive its request.** It still works once the request is completed or given up, and reads whatever the guest has put there since.
+- **A copied reader may outlive its request.** It still works once the request is completed, put back or given up, and reads whatever the guest has put there since.
 - **A chain's readable and writable buffers may overlap.** What `copy_from` gives between them may then depend on how they're split: "abcd" can arrive as "abab". Only that guest's own data is affected.
+
+## Putting a request back
+A device that can't finish a request yet can put it back, as often as it likes. `next` returns the waiting requests before any post, even if the guest's count has gone bad. So **once you've put one back, stop polling until you have room,** or you'll get it again at once, forever. Then poll without being asked, since the guest can't tell that anything is waiting.
+
+```stet
+// It stands in for a socket that can take `room` more bytes.
+data Socket { sent: List<u8> = [], room: Size = 0 }
+
+// Run this when the guest says that it has posted, and when the socket has room again.
+fn poll_console(edit ring: Ring, edit memory: [u8], edit socket: Socket) {
+  while socket.room > 0 and ring.next(edit memory) is some(arrival) {
+    match take arrival {
+      :accepted(accepted) => {
+        var request = accepted
+        while request.reader.next_chunk(memory, socket.room) is some(chunk) {
+          socket.sent.extend(chunk)
+          socket.room -= chunk.size
+        }
+
+        // If any is left, the socket is full, and that ends the loop.
+        if request.reader.remaining() > 0 {
+          ring.put_back(request)
+        } else {
+          ring.complete(edit memory, request)
+        }
+      }
+      :rejected(fault) => Log.line("rejected: {fault}")
+    }
+  }
+
+  if ring.take_notification(memory) { Console.print("interrupt") }
+}
+```
+
+- A request comes back as `:accepted`, with its tag, both cursors and its count of bytes written. It isn't checked again, so it keeps a buffer that has been protected since.
+- The one that was put back last comes first. To keep several in order, such as receive buffers that were too few for a packet, put the newest back first.
+- A waiting request isn't in flight, but it still has its slot. To tell whether a ring owes the guest any answer, look at both `in_flight()` and `waiting()`.
 
 ## A guest with several rings
 A ring only knows its own place. So **have each ring protect all the others before you take a post.** Otherwise the guest can aim a reply on one ring at another's count of posts, and keep you busy for as long as it likes.
@@ -105,12 +144,12 @@ fn reset(edit ring: Ring?, edit held: List<Request>) {
 }
 ```
 
-Closing is the only way to give up a request. It needs no guest memory, writes nothing, answers nothing and notifies nobody. Bytes that a device had already written stay.
+Closing is the only way to give up a request in flight. It needs no guest memory, writes nothing, answers nothing and notifies nobody. Bytes that a device had already written stay. It gives up the waiting requests too, **and so does dropping the ring,** which the compiler allows.
 
-Once the new driver has cleared its rings, attach to them as you did at first. A new `Ring` protects nothing, so give it its list again. If a ring has moved, give the rings of the guest's other devices new lists too. The requests that they already hold keep their buffers, so finish those before you serve the ring in its new place.
+Once the new driver has cleared its rings, attach to them as you did at first. A new `Ring` protects nothing, so give it its list again. If a ring has moved, give the rings of the guest's other devices new lists too. The requests that they already have, in flight or waiting, keep their buffers, so finish those before you serve the ring in its new place.
 
 ## Snapshots, and moving a guest
-A save has the ring's place, counts and protected stretches, and each request's tag, buffers and cursors. It has no payloads, and none of your device's own records, so keep those beside it, in the order in which you list the requests. A notification that's due is in it, but one that you've taken is yours to deliver.
+A save has the ring's place, counts and protected stretches, and each request's tag, buffers and cursors, whether it's in flight or waiting. It has no payloads, and none of your device's own records, so keep those beside it, in the order in which you list the requests. A notification that's due is in it, but one that you've taken is yours to deliver.
 
 A save may be restored many times, and nothing checks these two duties:
 - **Pair a save with the guest's memory from the same moment.** Pause the guest and your devices while you take both.
@@ -137,9 +176,9 @@ fn move_guest(edit ring: Ring?, edit held: List<Request>, memory: [u8], send: fn
 }
 ```
 
-`reset` is the one above, which closes the ring. On the new host, finish the restored requests and poll the ring, since a post or a notification may be waiting. They belong to the new ring alone, and the old ring's to the old one.
+`reset` is the one above, which closes the ring. On the new host, finish the restored requests and poll the ring, since a request, a post or a notification may be waiting. They belong to the new ring alone, and the old ring's to the old one.
 
-**If the guest has several rings, have each restored ring protect the others again,** as `attach` does, before you take a post. The checksum only catches accidents, so a forged save may have left them off its list. Its requests keep their buffers, even in a protected stretch.
+**If the guest has several rings, have each restored ring protect the others again,** as `attach` does, before you take a post. The checksum only catches accidents, so a forged save may have left them off its list. Its requests keep their buffers, even in a protected stretch, and that includes the waiting ones that `next` will return.
 
 Restoring fails with the first of these that applies:
 
@@ -215,12 +254,12 @@ These hold whatever is in guest memory. Each is about one call, unless it names 
 - The ring and its cursors stay inside guest memory, and their arithmetic doesn't overflow, short of 2^63 posts. `next`, `read`, `skip`, `write` and `copy_from` always end.
 - The private copy of a chain, good or bad, has at most `max_buffers` descriptors, and fewer than 2^17.
 - `Ring.new` succeeds exactly when the ring's size is allowed and it lies in memory.
-- `next` and `complete` write only the host's counters and the one completion that they add. No writer that `next` returns has a buffer that overlaps its ring, or a stretch that the ring protects at the time.
+- `next` and `complete` write only the host's counters and the one completion that they add. No writer that `next` makes for a post has a buffer that overlaps its ring, or a stretch that the ring protects at the time.
 - `protect` succeeds exactly when no stretch overlaps the ring, and changes nothing but the list. Only a `protect` that succeeds changes that. `place()` is just the ring's bytes.
-- Taking a post, writing a reply with `write` and completing it changes no protected byte.
+- Taking a new post, writing a reply with `write` and completing it changes no protected byte.
 
-**Chains**
-- `next` returns none exactly when no post is waiting, and fails exactly when the guest's count doesn't fit the ring. Otherwise it takes the oldest post.
+**Chains,** when no request is waiting
+- `next` returns none exactly when there's no new post, and fails exactly when the guest's count doesn't fit the ring. Otherwise it takes the oldest post.
 - It accepts that post exactly when the chain is good: its links stay in their table and end within `max_buffers`, any indirect table is whole descriptors in memory, and its buffers are in memory, have known flags, can't write to the ring or a protected stretch, and fit `max_bytes`. Links that loop never count as ending.
 - An accepted request has the post's tag. Its reader and its writer start at the first of the chain's readable and writable buffers, and have all that aren't empty, in order.
 - A rejected post is answered at once, with its tag, the code of the fault that `next` returns, which isn't 0, and a count of 0.
@@ -235,22 +274,28 @@ These hold whatever is in guest memory. Each is about one call, unless it names 
 
 **Answers**
 - `complete` adds one completion, with the request's tag, your status and its writer's count, at the offsets above.
-- Taking a post, writing a reply and completing it straight away never panics. With other calls in between, that's only tested.
+- Taking a post, writing a reply and completing it straight away never panics. Nor does it with a waiting request that still has the buffers that it was accepted or restored with. With other calls in between, that's only tested.
 - Taking a post on an idle ring and closing the ring with that request never panics.
 - A notification is given exactly when the threshold has been reached, and hadn't been at the last one. `next` and `complete` don't use one up.
 
+**Putting back**
+- `put_back` adds the request after those that are waiting, with its tag, buffers and cursors. One more is then waiting and one fewer is in flight, and nothing else in the ring changes. It can't write to memory.
+- While any is waiting, `next` succeeds, and returns the last of them as it was put back. It changes no byte of memory, and nothing else in the ring.
+- `complete`, `protect` and `take_notification` leave the waiting requests alone, and taking a post adds none.
+- Putting back one of the ring's own requests in flight and then calling `next` never panics, and leaves the ring, the request and memory as they were.
+
 **Saves**
-- `save` returns the layout above, of the ring and of its requests in the order you listed them, and nothing else.
+- `save` returns the layout above, of the ring, its requests in flight in the order you listed them and its waiting ones, and nothing else.
 - No bytes make `restore` panic, and reading them always ends. It can't write to memory.
-- A restored ring lies in memory, is within your limits, has taken at most 2^62 posts, and has just the requests that come with it. Each of those is its own, is within your limits, stays in memory, and can't write to the ring.
+- A restored ring lies in memory, is within your limits, has taken at most 2^62 posts, and has in flight just the requests that come with it. Each of those, and each that's waiting, is its own, is within your limits, stays in memory, and can't write to the ring.
 - `restore` gives just what the bytes hold, and accepts only the bytes that `save` would give of its result. It fails with `damaged` if the checksum is wrong, which any one changed byte makes it.
-- Saving a ring and restoring it with the same memory and limits succeeds, and keeps its place, its three counts, its stretches, and each request's tag, buffers and cursors. That's for a ring that has taken at most 2^62 posts, and whose requests still have the buffers that `next` or `restore` gave them.
+- Saving a ring and restoring it with the same memory and limits succeeds, and keeps its place, its three counts, its stretches, and each request's tag, buffers and cursors. Those that were waiting still are, in the same order. That's for a ring that has taken at most 2^62 posts, and whose requests still have the buffers that `next` or `restore` gave them.
 
-**Refused by the compiler:** a program that copies a request, drops one, completes one twice, or makes or retags a writer, and one that uses a closed ring, uses a request that it gave up, gives up one that it completed, or lists one twice in a save. test/misuse.sh tries each of those.
+**Refused by the compiler:** a program that copies a request, drops one, completes one twice, or makes or retags a writer, and one that uses a closed ring, uses a request that it gave up or put back, gives up one that it completed, or lists one twice in a save. test/misuse.sh tries each of those.
 
-**Only tested,** against a plain host with a guest that scribbles on its ring and reboots, and saves that are restored or forged along the way (tests/), and by examples: which fault is named, in a chain or a save, that a save which is cut short, padded or impossible is refused, that restoring's time and room follow the save's size, the default `Limits`, the values that the proof of `copy_from` leaves out, and whole runs of calls, such as closing with several requests, that two rings which protect each other go idle, or that a guest gets the same answers after a restore. `write_in_place` is proved only for this package's own closures, and takes your `fill` at its word for how much it wrote. The stand-in guest is only tested. test/sizes.stet moves chunks of up to 8 MiB through the built code, and test/largest.stet runs the largest ring, chains and saves.
+**Only tested,** against a plain host with a guest that scribbles on its ring and reboots, and saves that are restored or forged along the way (tests/), and by examples: which fault is named, in a chain or a save, that a save which is cut short, padded or impossible is refused, that restoring's time and room follow the save's size, the default `Limits`, the values that the proof of `copy_from` leaves out, and whole runs of calls, such as closing with several requests, that two rings which protect each other go idle, or that a guest gets the same answers after a restore, or when a request waits through other calls. `write_in_place` is proved only for this package's own closures, and takes your `fill` at its word for how much it wrote. The stand-in guest is only tested. test/sizes.stet moves chunks of up to 8 MiB through the built code, and test/largest.stet runs the largest ring, chains and saves.
 
-**Checked at run time,** with a panic: that the memory still holds the ring, and hasn't shrunk since a cursor's request was accepted, that each chunk `write_in_place` lends is in it, that `fill` counts no more than its chunk, that `close` and `save` are given every request in flight, and that a request is completed, saved or given up on the `Ring` that it came from, and not on one that replaced it, on one that was restored from it, or on another guest's. That goes by a random 63-bit id.
+**Checked at run time,** with a panic: that the memory still holds the ring, and hasn't shrunk since a cursor's request was accepted, that each chunk `write_in_place` lends is in it, that `fill` counts no more than its chunk, that `close` and `save` are given every request in flight, and that a request is completed, put back, saved or given up on the `Ring` that it came from, and not on one that replaced it, on one that was restored from it, or on another guest's. That goes by a random 63-bit id.
 
 ## Speed
 Once its lists have grown, a ring doesn't allocate. bench/main.stet times the host's whole share of a request, with the data in the cache. These are from one x86-64 core:
@@ -263,5 +308,7 @@ Once its lists have grown, a ring doesn't allocate. bench/main.stet times the ho
 | A loop, rejected at the default limit | 3.1 µs |
 
 Those rings protect nothing. One that does looks each writable buffer up in a sorted index of its stretches, which `protect` and `restore` build.
+
+Putting a request back and getting it again copies nothing of its chain, so it takes the same time however long that is.
 
 The largest requests that the default limits allow, 1024 of 1024 buffers each, make a save of 17 MB. Saving takes about 80 ms, and restoring 15 ms. Restoring reads the save in a few passes, and sorts its stretches.
