@@ -2,6 +2,7 @@
 
 ## Open questions about the spec
 - Should the compiler make a host close every ring? Today a ring may be dropped, which gives up the requests that wait on it, just as closing it would. Refusing that would stop every host that drops a ring from compiling, even one that never puts a request back.
+- Is about 2 ns a request within rule 8? That's what a host that never puts one back pays, since `next` has to look for a waiting request, and a device can no longer be compiled for cursors that start at 0. It's 5 to 10% of the benchmark's smallest request, and is lost in the noise for the others.
 
 ## Rules that must always hold
 1. Nothing that a guest puts in its memory can crash the host, hang it, or make it reach outside that memory. Where a guest has several rings, that relies on the host having each ring protect the others.

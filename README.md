@@ -309,6 +309,6 @@ Once its lists have grown, a ring doesn't allocate. bench/main.stet times the ho
 
 Those rings protect nothing. One that does looks each writable buffer up in a sorted index of its stretches, which `protect` and `restore` build.
 
-Putting a request back and getting it again copies nothing of its chain, so it takes the same time however long that is.
+Putting a request back and getting it again copies nothing of its chain, so it takes the same time however long that is. Allowing for it costs every request about 2 ns, which only shows in the table's first row.
 
 The largest requests that the default limits allow, 1024 of 1024 buffers each, make a save of 17 MB. Saving takes about 80 ms, and restoring 15 ms. Restoring reads the save in a few passes, and sorts its stretches.

@@ -13,7 +13,6 @@ pub module
 
 must only panic explicitly
 
-import hint
 import ./chain
 import ./layout { Completion, Descriptor, Layout, Post, SlotCount }
 import ./reader
@@ -159,7 +158,7 @@ pub fn Ring.waiting(self) -> Size { @waiting_requests.size }
 
 // Returns the waiting request that was put back last. If there's none, it takes the oldest post, or
 // returns none if there isn't one. A failure changes nothing.
-pub fn Ring.next(edit self, edit memory: [u8]) -> Arrival? fails BadPostCount {
+pub inline fn Ring.next(edit self, edit memory: [u8]) -> Arrival? fails BadPostCount {
   require @layout.end() <= memory.size
   claim terminates
   claim @keeps_setup(old self) and @announced == old @announced
@@ -240,10 +239,7 @@ pub fn Ring.next(edit self, edit memory: [u8]) -> Arrival? fails BadPostCount {
     request.is_safe_on(self, memory.size)
   }
 
-  if @waiting_requests.pop() is some(waiting) {
-    hint.cold_path()  // Without this, a small request that's never put back costs about 10% more.
-    return :accepted(waiting.into_request(@id))
-  }
+  if @waiting_requests.pop() is some(waiting) { return :accepted(waiting.into_request(@id)) }
 
   posted = memory.load_le32(@layout.posted_at())
   untaken = posted -% u32.wrap(@taken)
