@@ -39,9 +39,10 @@ fn main() {
   driver.post(edit memory, 7, 0, [readable(1000, 5), writable(2000, 2), writable(3000, 64)])
   driver.notify_after(edit memory, 1)
 
+  // This prints "interrupt", and then "5 bytes".
   var ring = Ring.new(memory, 0, 8)
-  poll(edit ring, edit memory)  // Prints "interrupt".
-  Console.print("{driver.collect(memory)?.written else 0} bytes")  // Prints "5 bytes".
+  poll(edit ring, edit memory)
+  Console.print("{driver.collect(memory)?.written else 0} bytes")
 }
 ```
 
@@ -171,7 +172,12 @@ fn resume(snapshot: Snapshot) -> (List<u8>, Ring, List<Request>) {
 
 // `send` has the other host call `resume`, and says whether it took the guest. If you can't tell,
 // stay paused until you can. After a failed move, just let the guest and your devices run again.
-fn move_guest(edit ring: Ring?, edit held: List<Request>, memory: [u8], send: fn(Snapshot) -> Bool) {
+fn move_guest(
+  edit ring: Ring?,
+  edit held: List<Request>,
+  memory: [u8],
+  send: fn(Snapshot) -> Bool,
+) {
   if ring is some(open) and send(snapshot(open, held, memory)) { reset(edit ring, edit held) }
 }
 ```

@@ -1,0 +1,64 @@
+// Hosts copy README.md's examples, so they're held to the same rules as the package.
+
+import guestring { OverlapsRing }
+import system { FakeLog, FakeStdout }
+import guestring/layout { Completion }
+import ../tests/machine { Machine, halfway }
+
+const readme: Str = embed "../README.md"
+const source: Str = embed "main.stet"
+
+with Console = FakeStdout.new(), Log = FakeLog.new()
+
+test "these examples are README's, word for word" {
+  blocks = readme.split_text("```").filter_map(part => part.strip_prefix("stet\n"))
+  (_heading, code) = source.cut_text("\n\n")
+  expect code == blocks.join("\n").replace("import vm/", "import ")
+}
+
+test "the first example prints what it says" {
+  expect main() == 0
+  expect Console.out.utf8() == "interrupt\n5 bytes\n"
+}
+
+test "a console sends every byte once and in order, however little room it gets at a time" {
+  room = each(1..=12)
+  var machine = Machine.new(), socket = Socket {}
+  machine.memory[1000..1011].copy_from("hello world")
+  machine.driver.post(edit machine.memory, 1, 0, [readable(1000, 2), readable(1002, 3)])
+  machine.driver.post(edit machine.memory, 2, 2, [readable(1005, 6)])
+  for turn in 1..=11.ceil_div(room) {
+    socket.room = room
+    poll_console(edit machine.ring, edit machine.memory, edit socket) catch e { panic("{e}") }
+    expect socket.sent.size == min(turn * room, 11) and machine.ring.in_flight() == 0
+    expect machine.ring.waiting() == if socket.sent.size is 5 | 11 { 0 } else { 1 }
+  }
+
+  expect socket.sent.utf8() == "hello world"
+  for tag in 1..=2 { expect machine.collect() == Completion { tag: u32(tag) } }
+  expect machine.collect() is none
+  machine.close()
+}
+
+test "attached rings protect each other, and can't overlap" {
+  memory = List.filled(4096, u8(0))
+  (a, b) = attach(memory, 0, 448)
+  expect a.protected == [b.place()] and b.protected == [a.place()]
+  expect attach(memory, 0, 447) fails OverlapsRing { .. }
+}
+
+test "a move gives up the ring only if the other host took the guest" {
+  is_taken = each(false, true)
+  var Machine { memory, ring, held, .. } = halfway()
+  var open: Ring? = ring
+  move_guest(edit open, edit held, memory, sent => {
+    (moved_memory, moved, twins) = resume(sent) catch e { panic("{e}") }
+    expect moved_memory == memory and twins.map(twin => twin.writer.tag) == [7]
+    moved.close(twins)
+    is_taken
+  })
+
+  expect (open is none) == is_taken and held.is_empty() == is_taken
+  reset(edit open, edit held)
+  held.drop_empty()
+}
