@@ -3,7 +3,7 @@
 import guestring { OverlapsRing }
 import system { FakeLog, FakeStdout }
 import guestring/layout { Completion }
-import ../tests/machine { Machine, halfway }
+import ../tests/machine { Machine, after_a_panic, halfway }
 
 const readme: Str = embed "../README.md"
 const source: Str = embed "main.stet"
@@ -60,5 +60,23 @@ test "a move gives up the ring only if the other host took the guest" {
 
   expect (open is none) == is_taken and held.is_empty() == is_taken
   reset(edit open, edit held)
+  held.drop_empty()
+}
+
+test "after a device's panic, a reset returns, logs the loss and answers nothing" {
+  var Machine { memory, driver, ring, held } = after_a_panic()
+  var open: Ring? = ring
+  reset(edit open, edit held)
+  held.drop_empty()
+  expect open is none and driver.collect(memory) is none
+  expect Log.lines == ["requests missing at a reset: 1"]
+}
+
+test "after a device's panic, a snapshot doesn't panic, and the other requests still complete" {
+  var machine = after_a_panic()
+  _ = snapshot(machine.ring, machine.held, machine.memory)
+  machine.complete(8)
+  expect machine.collect() == Completion { tag: 8 }
+  Machine { held, .. } = take machine
   held.drop_empty()
 }

@@ -1,5 +1,7 @@
 // A guest, its ring and the requests that its device holds, for tests that act as a host.
 
+import sim
+import tasks
 import ../guest { Guest, readable, writable }
 import ../guestring { Request, Ring }
 import ../layout { Completion, Descriptor, Layout, SlotCount }
@@ -68,6 +70,32 @@ pub fn Machine.put_back(edit self, tag: u32) {
   @ring.put_back(request)
 }
 
+port Jobs { take_one() -> Request? }
+
+shared type Inbox { requests: List<Request> }
+
+Inbox is Jobs {
+  fn take_one(edit self) -> Request? { @requests.pop() }
+}
+
+// Hands each of these requests to a device's task of its own. They all panic, and that's contained.
+pub fn Machine.lose(edit self, tags: [u32]) {
+  var requests = List<Request>()
+  for tag in tags { requests.push(@release(tag)) }
+  var inbox = Inbox { requests }
+  sim.allow_panics(tags.size)
+  with Jobs = edit inbox {
+    tasks.each_index(tags.size, _ => {
+      expect tasks.isolated(() => {
+        if Jobs.take_one() is some(_request) { panic("the device has a bug") }
+      }) fails tasks.StopReport { .. }
+    })
+  }
+
+  Inbox { requests: left } = take inbox
+  left.drop_empty()
+}
+
 pub fn Machine.collect(edit self) -> Completion? { @driver.collect(@memory) }
 
 pub fn Machine.save(self) -> List<u8> { @ring.save(@held) }
@@ -99,5 +127,14 @@ pub fn halfway() -> Machine {
   expect machine.read(3) == "hel"
   machine.write("abc")
   machine.memory[shape.descriptors_at()..shape.posts_at()].fill(255)
+  machine
+}
+
+// Tag 7 was lost to a panic, tag 8 is held, and tag 9 is waiting.
+pub fn after_a_panic() -> Machine {
+  var machine = Machine.new()
+  for tag in 7..=9 { machine.accept(u32(tag), [writable(1000, 4)]) }
+  machine.put_back(9)
+  machine.lose([7])
   machine
 }
