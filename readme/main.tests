@@ -3,7 +3,7 @@
 import guestring { OverlapsRing }
 import system { FakeLog, FakeStdout }
 import guestring/layout { Completion }
-import ../tests/machine { Machine, after_a_panic, halfway }
+import ../tests/machine { Fate, Machine, after_a_panic, after_fates, halfway }
 
 const readme: Str = embed "../README.md"
 const source: Str = embed "main.stet"
@@ -78,5 +78,38 @@ test "after a device's panic, a snapshot doesn't panic, and the other requests s
   machine.complete(8)
   expect machine.collect() == Completion { tag: 8 }
   Machine { held, .. } = take machine
+  held.drop_empty()
+}
+
+type Fates = List<Fate> where it.size <= 8
+
+test "a reset survives any fates, answers nothing, and logs just the lost" (fates: Fates) {
+  var Machine { memory, driver, ring, held } = after_fates(fates)
+  var open: Ring? = ring
+  reset(edit open, edit held)
+  held.drop_empty()
+  lost = fates.count(fate => fate is :lost)
+  expect open is none and Log.lines.size == min(lost, 1)
+  expect Log.lines.all(line => line == "requests missing at a reset: {lost}")
+  for i, fate in fates {
+    if fate is :completed {
+      expect driver.collect(memory) == Completion { tag: u32(7 + i) }
+    }
+  }
+
+  expect driver.collect(memory) is none
+}
+
+test "a guest moves unless a request was lost, and then it stays" (fates: Fates) {
+  var Machine { memory, ring, held, .. } = after_fates(fates)
+  var open: Ring? = ring, is_sent = false
+  move_guest(edit open, edit held, memory, _ => {
+    is_sent = true
+    true
+  })
+
+  expect is_sent == not fates.has(:lost) and (open is none) == is_sent
+  expect held.size == if is_sent { 0 } else { fates.count(fate => fate is :held) }
+  reset(edit open, edit held)
   held.drop_empty()
 }

@@ -130,11 +130,25 @@ pub fn halfway() -> Machine {
   machine
 }
 
-// Tag 7 was lost to a panic, tag 8 is held, and tag 9 is waiting.
-pub fn after_a_panic() -> Machine {
-  var machine = Machine.new()
-  for tag in 7..=9 { machine.accept(u32(tag), [writable(1000, 4)]) }
-  machine.put_back(9)
-  machine.lose([7])
+pub type Fate = completed | waiting | held | lost
+
+// Accepts a request for each fate, with tags from 7 on, and then has each meet its fate.
+pub fn after_fates(fates: [Fate]) -> Machine {
+  var machine = Machine.new(), lost = List<u32>()
+  for i in 0..fates.size { machine.accept(u32(7 + i), [writable(1000, 4)]) }
+  for i, fate in fates {
+    tag = u32(7 + i)
+    match fate {
+      :completed => machine.complete(tag)
+      :waiting => machine.put_back(tag)
+      :held => {}
+      :lost => lost.push(tag)
+    }
+  }
+
+  machine.lose(lost)
   machine
 }
+
+// Tag 7 was lost to a panic, tag 8 is held, and tag 9 is waiting.
+pub fn after_a_panic() -> Machine { after_fates([:lost, :held, :waiting]) }
