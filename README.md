@@ -61,9 +61,10 @@ Guest memory is one slice, whose indexes are the guest's addresses. Pass the sam
 | `ring.take_notification(memory)` | Says whether to interrupt the guest. Call it after each batch of the two above. |
 | `ring.put_back(request)` | Hands a request in flight back to the ring, where it waits for `next`. It panics if the request is another ring's. |
 | `ring.close(requests)` | Uses up the ring, and gives up its requests. You list those in flight, in any order, and not those that are waiting. It panics if one is missing, or is another ring's. |
+| `ring.abandon(requests)` | Does the same with whichever requests in flight you still have, and returns how many were missing. It panics if one is another ring's. |
 | `ring.save(requests)` | Returns the ring and its requests as bytes, and changes nothing. It takes the same list as `close`, and panics as that does. |
 | `Ring.restore(memory, save, limits)` | Returns a new ring and its requests in flight, in the order they were listed, or fails with a `RestoreError`. Those that were waiting still are. `limits` has the same defaults as in `Ring.new`. |
-| `ring.in_flight()` | Counts the requests that you hold, and still have to complete, put back or give up. |
+| `ring.in_flight()` | Counts the requests that you were given, and haven't completed or put back. That includes any that a panic has lost. |
 | `ring.waiting()` | Counts the requests that were put back, and haven't come back yet. |
 | `reader.next_chunk(memory, limit)` | Borrows the next contiguous bytes, without copying them. |
 | `reader.read`, `byte`, `le16`, `le32`, `le64`, `skip` | Copy out or pass over the next bytes, wherever the buffers split them. |
@@ -135,17 +136,22 @@ List the rings of the guest's other devices too, and anything else that no devic
 - Stretches may overlap each other, or reach past the end of memory. An empty one protects nothing.
 
 ## Resetting a device
-When the guest resets a device, reboots or is gone, **close each of the device's rings, and don't complete what's in flight.** The guest's new driver would take those answers for its own.
+When the guest resets a device, reboots or is gone, **close or abandon each of the device's rings, and don't complete what's in flight.** The guest's new driver would take those answers for its own.
 
 ```stet
-// `held` has all of the ring's requests in flight, so first get back any that you've handed out.
+// First stop the device's tasks, and put in `held` each request in flight that you can get back.
 fn reset(edit ring: Ring?, edit held: List<Request>) {
   closing = ring.take() else return
-  closing.close(replace(edit held, []))
+  missing = closing.abandon(replace(edit held, []))
+  if missing > 0 { Log.line("requests missing at a reset: {missing}") }
 }
 ```
 
-Closing is the only way to give up a request in flight. It needs no guest memory, writes nothing, answers nothing and notifies nobody. Bytes that a device had already written stay. It gives up the waiting requests too, **and so does dropping the ring,** which the compiler allows.
+Closing and abandoning are the only ways to give up a request in flight. They need no guest memory, write nothing, answer nothing and notify nobody. Bytes that a device had already written stay. They give up the waiting requests too, **and so does dropping the ring,** which is allowed.
+
+**A panic can lose a request.** If a device's task panics while it holds one, and you contain the panic, the request is gone and the guest is never answered. It still counts as in flight, so `close` and `save` would panic, and only `abandon` can do without it.
+
+**A missing request that's still alive can go on writing its buffers,** even once its ring is abandoned and the guest has reused them. No ring will take it back. So make sure that the task which had it has ended.
 
 Once the new driver has cleared its rings, attach to them as you did at first. A new `Ring` protects nothing, so give it its list again. If a ring has moved, give the rings of the guest's other devices new lists too. The requests that they already have, in flight or waiting, keep their buffers, so finish those before you serve the ring in its new place.
 
@@ -158,9 +164,13 @@ A save may be restored many times, and nothing checks these two duties:
 
 ```stet
 data Snapshot { memory: List<u8>, save: List<u8> }
+data RequestsMissing { count: Int }
 
-// `held` has all of the ring's requests in flight, so first get back any that you've handed out.
+// First get back any requests that you've handed out. This fails if `held` lacks one that's in
+// flight, as it will from a device's panic until the next reset.
 fn snapshot(ring: Ring, held: [Request], memory: [u8]) -> Snapshot {
+  missing = ring.in_flight() - held.size
+  if missing > 0 { fail RequestsMissing { count: missing } }
   Snapshot { memory: copy memory, save: ring.save(held) }
 }
 
@@ -182,7 +192,7 @@ fn move_guest(
 }
 ```
 
-`reset` is the one above, which closes the ring. On the new host, finish the restored requests and poll the ring, since a request, a post or a notification may be waiting. They belong to the new ring alone, and the old ring's to the old one.
+`reset` is the one above, which gives up the ring. On the new host, finish the restored requests and poll the ring, since a request, a post or a notification may be waiting. They belong to the new ring alone, and the old ring's to the old one.
 
 **If the guest has several rings, have each restored ring protect the others again,** as `attach` does, before you take a post. The checksum only catches accidents, so a forged save may have left them off its list. Its requests keep their buffers, even in a protected stretch, and that includes the waiting ones that `next` will return.
 
@@ -284,6 +294,7 @@ These hold whatever is in guest memory. Each is about one call, unless it names 
 - `complete` adds one completion, with the request's tag, your status and its writer's count, at the offsets above.
 - Taking a post, writing a reply and completing it straight away never panics. Nor does it with a waiting request that still has the buffers that it was accepted or restored with. With other calls in between, that's only tested.
 - Taking a post on an idle ring and closing the ring with that request never panics.
+- `abandon` returns how many requests are in flight, less those that you listed. It never panics if they're the ring's own, and no more than it has in flight.
 - `take_notification` returns true exactly when the count of completions has reached the guest's current threshold, and was still short of it at the last notification. `next` and `complete` don't use a notification up. Asking for it is your job, even after `next` has failed.
 
 **Putting back**
@@ -299,10 +310,10 @@ These hold whatever is in guest memory. Each is about one call, unless it names 
 - `restore` gives just what the bytes hold, so saving its result gives the same bytes again. A save with a wrong checksum, or with any one byte changed, fails with `damaged`. One that was changed and given a new checksum may restore.
 - Saving a ring and restoring it with the same memory and limits succeeds, and keeps its place, its counts, any notification that's due, its stretches, and each request's tag, buffers and cursors. Those that were waiting still are, in the same order. That's for a ring that has taken at most 2^62 posts, and whose requests still have the buffers that `next` or `restore` gave them.
 
-**Refused by the compiler:** a program that copies a request, drops one, completes one twice, or makes or retags a writer, and one that uses a closed ring, uses a request that it gave up or put back, gives up one that it completed, or lists one twice in a save. test/misuse.sh tries each of those. The compiler does let you drop a ring, with the requests that wait on it, and keep a copy of a request's reader.
+**Refused by the compiler:** a program that copies a request, drops one, completes one twice, or makes or retags a writer, and one that uses a closed or abandoned ring, uses a request that it gave up or put back, gives up one that it completed, or lists one twice in a save. test/misuse.sh tries each of those. The compiler does let you drop a ring, with the requests that wait on it, and keep a copy of a request's reader.
 
 **Only tested**
-- Whole runs of calls. That includes closing with several requests, that two rings which protect each other go idle, and that a guest gets the same answers after a restore, or when a request waits through other calls.
+- Whole runs of calls. That includes closing with several requests, abandoning after a panic, this page's examples, that two rings which protect each other go idle, and that a guest gets the same answers after a restore, or when a request waits through other calls.
 - Which fault is named in a chain or a save, and the faults' numbers.
 - That a save which is cut short, padded or impossible is refused, and that restoring takes time and room in proportion to the save's size.
 - The default `Limits`, the values that the proof of `copy_from` leaves out, and the stand-in guest.

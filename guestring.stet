@@ -3,8 +3,8 @@
 // `Ring.next` takes a posted chain, and checks a private copy of it. The device uses the request's
 // reader and writer, and passes it to `Ring.complete`, at once or after later ones. If it can't
 // finish yet, `Ring.put_back` keeps the request for the next call of `next`. On a reset,
-// `Ring.close` gives up the requests that are left. `Ring.save` and `Ring.restore` carry a ring
-// and its requests to another process.
+// `Ring.close` gives up the requests that are left, as does `Ring.abandon` if some may be missing.
+// `Ring.save` and `Ring.restore` carry a ring and its requests to another process.
 //
 // Guest memory is one slice, whose indexes are the guest's addresses. Pass the same guest's memory
 // to every call. It may grow, but not shrink.
@@ -35,7 +35,7 @@ pub type RestoreError = save.RestoreError
 pub data Limits { max_slots: Size = 1024, max_buffers: Size = 1024, max_bytes: Size = 1 << 24 }
 
 // A chain that was accepted. It can't be copied or dropped, and only `Ring.complete`,
-// `Ring.put_back` or `Ring.close` uses it up.
+// `Ring.put_back`, `Ring.close` or `Ring.abandon` uses it up. A panic can still lose it.
 pub unique type Request { pub reader: Reader, pub writer: Writer }
 
 // A request that was put back. It has no Writer, or no host could ever drop a Ring.
@@ -331,10 +331,23 @@ pub fn Ring.close(take self, take requests: List<Request>) {
   // Requests can't be copied, so this many of its own are all of them.
   require requests.size == @in_flight(), requests.all(request => request.writer.ring_id == @id)
 
+  _ = @abandon(requests)
+}
+
+// Closes a ring with whichever of its requests in flight the host still has, and returns how many
+// were missing. A missing one that's still alive can go on writing its buffers.
+pub fn Ring.abandon(take self, take requests: List<Request>) -> Size {
+  require requests.size <= @in_flight(), requests.all(request => request.writer.ring_id == @id)
+  claim never panics
+  claim result + old requests.size == (old self).in_flight()
+
+  missing = @in_flight() - requests.size
   for request in take requests {
     Request { writer, .. } = take request
     _ = writer.finish()
   }
+
+  missing
 }
 
 // Returns the ring, its waiting requests and all of those in flight as bytes, which README.md lays

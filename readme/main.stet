@@ -77,16 +77,21 @@ fn attach(memory: [u8], a_address: u64, b_address: u64) -> (Ring, Ring) {
   (a, b)
 }
 
-// `held` has all of the ring's requests in flight, so first get back any that you've handed out.
+// First stop the device's tasks, and put in `held` each request in flight that you can get back.
 fn reset(edit ring: Ring?, edit held: List<Request>) {
   closing = ring.take() else return
-  closing.close(replace(edit held, []))
+  missing = closing.abandon(replace(edit held, []))
+  if missing > 0 { Log.line("requests missing at a reset: {missing}") }
 }
 
 data Snapshot { memory: List<u8>, save: List<u8> }
+data RequestsMissing { count: Int }
 
-// `held` has all of the ring's requests in flight, so first get back any that you've handed out.
+// First get back any requests that you've handed out. This fails if `held` lacks one that's in
+// flight, as it will from a device's panic until the next reset.
 fn snapshot(ring: Ring, held: [Request], memory: [u8]) -> Snapshot {
+  missing = ring.in_flight() - held.size
+  if missing > 0 { fail RequestsMissing { count: missing } }
   Snapshot { memory: copy memory, save: ring.save(held) }
 }
 

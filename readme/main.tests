@@ -56,7 +56,9 @@ test "a move gives up the ring only if the other host took the guest" {
     expect moved_memory == memory and twins.map(twin => twin.writer.tag) == [7]
     moved.close(twins)
     is_taken
-  })
+  }) catch e {
+    panic("{e}")
+  }
 
   expect (open is none) == is_taken and held.is_empty() == is_taken
   reset(edit open, edit held)
@@ -72,9 +74,9 @@ test "after a device's panic, a reset returns, logs the loss and answers nothing
   expect Log.lines == ["requests missing at a reset: 1"]
 }
 
-test "after a device's panic, a snapshot doesn't panic, and the other requests still complete" {
+test "after a device's panic, a snapshot fails, and the other requests still complete" {
   var machine = after_a_panic()
-  _ = snapshot(machine.ring, machine.held, machine.memory)
+  expect snapshot(machine.ring, machine.held, machine.memory) fails RequestsMissing { count: 1 }
   machine.complete(8)
   expect machine.collect() == Completion { tag: 8 }
   Machine { held, .. } = take machine
@@ -106,7 +108,9 @@ test "a guest moves unless a request was lost, and then it stays" (fates: Fates)
   move_guest(edit open, edit held, memory, _ => {
     is_sent = true
     true
-  })
+  }) catch e {
+    expect e.count == fates.count(fate => fate is :lost)
+  }
 
   expect is_sent == not fates.has(:lost) and (open is none) == is_sent
   expect held.size == if is_sent { 0 } else { fates.count(fate => fate is :held) }

@@ -1,6 +1,6 @@
 #!/bin/sh
 # Checks that the compiler refuses a device that could complete a request twice, or never, or that
-# uses a ring or a request after a close, or a request that it has put back.
+# uses a ring or a request that it has given up, or a request that it has put back.
 
 folder=$(mkdir -p tmp && mktemp -d tmp/misuse_XXXXXX) || exit 1
 trap 'rm -rf "$folder"' EXIT
@@ -131,6 +131,20 @@ END
 
 refused "giving up a request twice" borrow-conflict <<END
   ring.close([request, request])
+END
+
+check_device <<END || complain "abandoning a ring with its request is allowed"
+  _ = ring.abandon([request])
+END
+
+refused "completing a request on an abandoned ring" use-after-move <<END
+  _ = ring.abandon([])
+  ring.complete(edit memory, request)
+END
+
+refused "writing a request that was abandoned with its ring" use-after-move <<END
+  _ = ring.abandon([request])
+  request.writer.write(edit memory, "hello")
 END
 
 check_device <<END || complain "completing a request after a save is allowed"

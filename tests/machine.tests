@@ -70,7 +70,9 @@ pub fn Machine.put_back(edit self, tag: u32) {
   @ring.put_back(request)
 }
 
-port Jobs { take_one() -> Request? }
+port Jobs {
+  take_one() -> Request?
+}
 
 shared type Inbox { requests: List<Request> }
 

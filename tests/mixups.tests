@@ -8,6 +8,7 @@ import tasks
 import ../guest { Guest, writable }
 import ../guestring { Request, Ring }
 import ../layout { Layout }
+import ./machine { Machine, after_a_panic }
 
 // Clears the ring at `address`, as a reset does, and accepts one request on a new Ring.
 fn one_in_flight(edit memory: [u8], address: Size, tag: u32) -> (Ring, Request) {
@@ -73,6 +74,27 @@ test "a ring can't be closed or saved without one of its requests, or with anoth
   (has_seventh, has_eighth, has_stray) = (each(false, true), each(false, true), each(false, true))
   if has_seventh and has_eighth and not has_stray { return }
   expect_refusal(() => list_requests(is_save, has_seventh, has_eighth, has_stray))
+}
+
+test "a ring can't be closed or saved once a panic has lost a request" {
+  is_save = each(false, true)
+  expect_refusal(() => {
+    Machine { ring, held, .. } = after_a_panic()
+    sim.allow_panics(2)
+    if is_save { _ = ring.save(held) } else { ring.close(held) }
+    panic("the list was accepted")
+  })
+}
+
+test "a ring can't be abandoned with another ring's request, even in place of a missing one" {
+  has_own = each(false, true)
+  expect_refusal(() => {
+    var memory = List.filled(1000, u8(0))
+    (ring, own) = one_in_flight(edit memory, 0, 7)
+    (_other_ring, stray) = one_in_flight(edit memory, 512, 7)
+    _ = if has_own { ring.abandon([own, stray]) } else { ring.abandon([stray]) }
+    panic("the list was accepted")
+  })
 }
 
 // A ring has tag 8 in flight, and tag 7 waiting. Another has its own tag 8 in flight.
