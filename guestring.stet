@@ -119,6 +119,12 @@ pub fn Ring.new(memory: [u8], address: u64, slots: u32, limits: Limits = Limits 
       and result.waiting() == 0
   }
 
+  // It starts from the counts that the guest can see, so it repeats no post and no completion.
+  claim if succeeds {
+    memory.load_le32(result.layout.address + 64) == result.taken
+      and memory.load_le32(result.layout.address + 68) == result.completed
+  }
+
   slot_count = SlotCount.of(slots) else fail :bad_slot_count
   if slot_count > limits.max_slots { fail :too_many_slots }
   if address > u64(memory.size) { fail :outside_memory }
