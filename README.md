@@ -53,7 +53,7 @@ Guest memory is one slice, whose indexes are the guest's addresses. Pass the sam
 
 | Call | What it does |
 |-|-|
-| `Ring.new(memory, address, slots, limits)` | Attaches to a ring, or fails with a `SetupError`. By default, `Limits` allows a ring 1024 slots, and a chain 1024 buffers and 16 MiB. |
+| `Ring.new(memory, address, slots, limits)` | Attaches to a ring, or fails with a `SetupError`: the first of `bad_slot_count`, `too_many_slots`, `outside_memory` and `not_cleared`. By default, `Limits` allows a ring 1024 slots, and a chain 1024 buffers and 16 MiB. |
 | `ring.protect(stretches)` | Replaces the list of stretches that no writable buffer may overlap. It fails with `OverlapsRing`, and keeps the old list, if one overlaps this ring. |
 | `ring.place()` | Returns the `Stretch { address, size }` that the ring takes up. |
 | `ring.next(edit memory)` | Takes the oldest post, and returns `:accepted(request)`, `:rejected(fault)` or none. A rejected post has already been answered. It fails with `BadPostCount` if the guest's count is impossible. While any request is waiting, it returns one of those instead. |
@@ -153,7 +153,9 @@ Closing and abandoning are the only ways to give up a request in flight. They ne
 
 **A missing request that's still alive can go on writing its buffers,** even once its ring is abandoned and the guest has reused them. No ring will take it back. So make sure that the task which had it has ended.
 
-Once the new driver has cleared its rings, attach to them as you did at first. A new `Ring` protects nothing, so give it its list again. If a ring has moved, give the rings of the guest's other devices new lists too. The requests that they already have, in flight or waiting, keep their buffers, so finish those before you serve the ring in its new place.
+Once the new driver has cleared its rings, attach to them as you did at first. `Ring.new` fails with `not_cleared` unless both of the host's counters in the ring are 0. **Only those two counters are checked,** so a guest may post and set its threshold before you attach, and any old posts that it still counts are served as new.
+
+A new `Ring` protects nothing, so give it its list again. If a ring has moved, give the rings of the guest's other devices new lists too. The requests that they already have, in flight or waiting, keep their buffers, so finish those before you serve the ring in its new place.
 
 ## Snapshots, and moving a guest
 A save has the ring's place, counts and protected stretches, and each request's tag, buffers and cursors, whether it's in flight or waiting. It has no payloads, and none of your device's own records, so keep those beside it, in the order in which you list the requests. A notification that's due is in it, but one that you've taken is yours to deliver.
@@ -271,7 +273,7 @@ These hold whatever is in guest memory. Each is about one call, unless it names 
 **Safety**
 - The ring and its cursors stay inside guest memory, and their arithmetic doesn't overflow, short of 2^63 posts. `next`, `read`, `skip`, `write` and `copy_from` always end.
 - The private copy of a chain, good or bad, has at most `max_buffers` descriptors, and fewer than 2^17.
-- `Ring.new` succeeds exactly when the ring's size is allowed and it lies in memory.
+- `Ring.new` succeeds exactly when the ring's size is allowed, it lies in memory, and both of the host's counters in it are 0.
 - `next` and `complete` write only the host's counters and the one completion that they add. No writer that `next` makes for a post has a buffer that overlaps its ring, or a stretch that the ring protects at the time.
 - `protect` succeeds exactly when no stretch overlaps the ring. It then replaces the list, and changes nothing else. No other call changes the list. `place()` covers exactly the ring's bytes.
 - Taking a new post, writing a reply with `write` and completing it changes no protected byte.

@@ -1,8 +1,9 @@
 // Attaches to rings that the guest has cleared, and to ones that it hasn't.
 
-import ../guest { writable }
+import ../guest { Guest, writable }
 import ../guestring { Ring }
-import ./machine { Machine }
+import ../layout { Completion }
+import ./machine { Machine, shape }
 
 // The memory of a guest whose ring served 5 posts, and was then closed.
 fn used_memory() -> List<u8> {
@@ -18,5 +19,42 @@ fn used_memory() -> List<u8> {
 }
 
 test "a ring that was served can't be attached to until it's cleared" {
-  expect Ring.new(used_memory(), 0, 8) fails _
+  expect Ring.new(used_memory(), 0, 8) fails :not_cleared
+}
+
+test "a guest may post before the host attaches, and restoring doesn't look at the counters" {
+  var memory = used_memory(), driver = Guest.new(edit memory, shape)
+  driver.notify_after(edit memory, 1)
+  driver.post(edit memory, 9, 0, [writable(1000, 4)])
+  var machine = Machine { ring: Ring.new(memory, 0, 8), memory, driver }
+  expect machine.next_tag() == 9 and machine.next() is none
+  machine.complete(9)
+  expect machine.collect() == Completion { tag: 9 } and machine.is_notified()
+
+  machine.memory[64..72].fill(255)
+  var moved = machine.moved()
+  moved.accept(10, [writable(1000, 4)])
+  moved.complete(10)
+  expect moved.collect() == Completion { tag: 10 } and moved.collect() is none
+  moved.close()
+}
+
+test "each byte of the host's counters has to be 0, and no other" {
+  for at in 0..1000 {
+    var memory = List.filled(4096, u8(0))
+    memory[at] = 1
+    if 576 <= at <= 583 {
+      expect Ring.new(memory, 512, 8) fails :not_cleared
+    } else {
+      expect Ring.new(memory, 512, 8) succeeds
+    }
+  }
+}
+
+test "the other errors come first" {
+  memory = List.filled(4096, u8(255))
+  expect Ring.new(memory, 0, 3) fails :bad_slot_count
+  expect Ring.new(memory, 0, 2048) fails :too_many_slots
+  expect Ring.new(memory, 3649, 8) fails :outside_memory
+  expect Ring.new(memory, 3648, 8) fails :not_cleared
 }

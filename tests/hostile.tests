@@ -259,7 +259,14 @@ fn World.complete(edit self, which: Int) {
 
 // The guest reboots and clears its ring, with any number of requests at any stage.
 fn World.reboot(edit self) {
-  for at in ring_at..ring_at + 128 + 40 * @host.slots { @poke(at, 1, 0) }
+  for at in ring_at..ring_at + 128 + 40 * @host.slots {
+    if not @host.is_cleared(@expected_memory) {
+      expect Ring.new(@memory, ring_at, u32(@host.slots)) fails :not_cleared
+    }
+
+    @poke(at, 1, 0)
+  }
+
   fresh = Ring.new(@memory, ring_at, u32(@host.slots), @ring.limits) catch e { panic("{e}") }
   var held = List<Request>()
   while @requests.size > 0 { held.push(@requests.remove(@rng.below(@requests.size))) }

@@ -155,6 +155,8 @@ pub fn Host.answer(edit self, edit memory: [u8], tag: Int, fault: Int, status: I
   put(edit memory, @address + 68, 4, @completed)
 }
 
+pub fn Host.is_cleared(self, memory: [u8]) -> Bool { number(memory, @address + 64, 8) == 0 }
+
 // Starts again on a cleared ring. What was in flight is forgotten, and memory isn't touched.
 pub fn Host.reset(edit self) {
   self = Host { ..self, taken: 0, completed: 0, announced: 0, protected: [] }
