@@ -135,6 +135,17 @@ List the rings of the guest's other devices too, and anything else that no devic
 - Empty buffers, readable buffers and indirect tables may lie in a protected stretch.
 - Stretches may overlap each other, or reach past the end of memory. An empty one protects nothing.
 
+A guest may also set up a ring while you're serving another:
+
+```stet
+fn attach_later(edit a: Ring, memory: [u8], b_address: u64) -> Ring {
+  var b = Ring.new(memory, b_address, 8, a.limits)
+  a.protect([b.place()])
+  b.protect([a.place()])
+  b
+}
+```
+
 ## Resetting a device
 When the guest resets a device, reboots or is gone, **close or abandon each of the device's rings, and don't complete what's in flight.** The guest's new driver would take those answers for its own.
 

@@ -77,6 +77,13 @@ fn attach(memory: [u8], a_address: u64, b_address: u64) -> (Ring, Ring) {
   (a, b)
 }
 
+fn attach_later(edit a: Ring, memory: [u8], b_address: u64) -> Ring {
+  var b = Ring.new(memory, b_address, 8, a.limits)
+  a.protect([b.place()])
+  b.protect([a.place()])
+  b
+}
+
 // First stop the device's tasks, and put in `held` each request in flight that you can get back.
 fn reset(edit ring: Ring?, edit held: List<Request>) {
   closing = ring.take() else return

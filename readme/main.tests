@@ -117,3 +117,20 @@ test "a guest moves unless a request was lost, and then it stays" (fates: Fates)
   reset(edit open, edit held)
   held.drop_empty()
 }
+
+// Attaches a second ring at 512, polls both, and returns how many posts the second took.
+fn Machine.serve_later_ring(edit self) -> Int {
+  var later = attach_later(edit @ring, @memory, 512)
+  poll(edit @ring, edit @memory)
+  poll(edit later, edit @memory)
+  later.taken
+}
+
+test "a ring isn't served while an old request's reply could post on it" {
+  var machine = Machine.new()
+  machine.memory[2000] = 8
+  machine.accept(7, [readable(2000, 4), writable(512, 4)])
+  machine.put_back(7)
+  expect machine.serve_later_ring() fails _
+  machine.close()
+}
