@@ -1,8 +1,9 @@
 // Hosts copy README.md's examples, so they're held to the same rules as the package.
 
 import guestring { OverlapsRing }
+import random
 import system { FakeLog, FakeStdout }
-import guestring/layout { Completion }
+import guestring/layout { Completion, Descriptor }
 import ../tests/machine { Fate, Machine, after_a_panic, after_fates, halfway }
 
 const readme: Str = embed "../README.md"
@@ -132,5 +133,36 @@ test "a ring isn't served while an old request's reply could post on it" {
   machine.accept(7, [readable(2000, 4), writable(512, 4)])
   machine.put_back(7)
   expect machine.serve_later_ring() fails _
+  machine.close()
+}
+
+// Has up to 3 requests, partly written and perhaps waiting, with buffers on both sides of 512.
+fn with_old_requests(seed: Int) -> Machine {
+  var rng = random.new(seed), machine = Machine.new()
+  for tag in 0..rng.below(4) {
+    var buffers: List<Descriptor> = [readable(512, 4)]
+    for _ in 0..rng.below(4) {
+      buffers.push(writable(u64(rng.between(504, 514)), u32(rng.below(5))))
+    }
+
+    machine.accept(u32(tag), buffers)
+    machine.held.reverse()
+    machine.write("\0".repeat(rng.below(machine.held[0].writer.remaining() + 1)))
+    if rng.chance(0.5) { machine.put_back(u32(tag)) }
+  }
+
+  machine
+}
+
+test "a later ring is refused exactly when finishing the old requests would change it" (seed: Int) {
+  var machine = with_old_requests(seed), is_refused = false
+  _ = attach_later(edit machine.ring, machine.memory, 512) catch _ { is_refused = true }
+  while machine.next() is not none {}
+  for edit request in machine.held {
+    reply = "x".repeat(request.writer.remaining())
+    request.writer.write(edit machine.memory, reply) catch e { panic("{e}") }
+  }
+
+  expect is_refused == machine.memory[512..960].has('x')
   machine.close()
 }
