@@ -19,6 +19,7 @@
 12. Saves outlive the program that made them, so a version's layout never changes.
 13. A guest can't tell a request that was put back from one that the device held all along. So a waiting request keeps its slot, and neither putting it back nor getting it again writes, answers or notifies.
 14. A host never attaches to a ring whose counters say that posts were taken or completed, since it would serve them again. Restoring makes no such check.
+15. Once a ring says that none of its requests can write a protected byte, none does, until it's given a new list. Asking changes nothing.
 
 ## Other rules
 - "The length limit" is both `max_buffers` and `max_bytes`, and the host chooses both numbers.

@@ -55,6 +55,7 @@ Guest memory is one slice, whose indexes are the guest's addresses. Pass the sam
 |-|-|
 | `Ring.new(memory, address, slots, limits)` | Attaches to a ring, or fails with a `SetupError`: the first of `bad_slot_count`, `too_many_slots`, `outside_memory` and `not_cleared`. By default, `Limits` allows a ring 1024 slots, and a chain 1024 buffers and 16 MiB. |
 | `ring.protect(stretches)` | Replaces the list of stretches that no writable buffer may overlap. It fails with `OverlapsRing`, and keeps the old list, if one overlaps this ring. |
+| `ring.can_write_protected(requests)` | Says whether any of its requests, in flight or waiting, has a byte left to write that the ring now protects, and changes nothing. You list those in flight, in any order. It says yes if one is missing, and panics if one is another ring's. |
 | `ring.place()` | Returns the `Stretch { address, size }` that the ring takes up. |
 | `ring.next(edit memory)` | Takes the oldest post, and returns `:accepted(request)`, `:rejected(fault)` or none. A rejected post has already been answered. It fails with `BadPostCount` if the guest's count is impossible. While any request is waiting, it returns one of those instead. |
 | `ring.complete(edit memory, request, status)` | Answers a request, with the count that its writer kept. |
@@ -135,16 +136,24 @@ List the rings of the guest's other devices too, and anything else that no devic
 - Empty buffers, readable buffers and indirect tables may lie in a protected stretch.
 - Stretches may overlap each other, or reach past the end of memory. An empty one protects nothing.
 
-A guest may also set up a ring while you're serving another:
+So an old request may be aimed at a ring that comes later. **Before you serve a new, moved or restored ring, give each of the guest's rings its list, and ask each one `can_write_protected`.** Don't let a device write until you have the answers.
 
 ```stet
-fn attach_later(edit a: Ring, memory: [u8], b_address: u64) -> Ring {
+data AimedAtRing {}
+
+// `a` is already being served, and `held` has its requests in flight.
+fn attach_later(edit a: Ring, held: [Request], memory: [u8], b_address: u64) -> Ring {
   var b = Ring.new(memory, b_address, 8, a.limits)
   a.protect([b.place()])
   b.protect([a.place()])
+  if a.can_write_protected(held) { fail AimedAtRing {} }
   b
 }
 ```
+
+A no holds until you give that ring a new list. **On a yes, don't serve the new ring.** You can refuse it, as the example does, so that the guest has to clear it and set it up again. Or you can get rid of the requests on the ring that said yes:
+- Complete them without writing any more, with a status that says they failed, and ask again. `next` returns those that are waiting. Don't let them finish as usual, since their replies would land in the new ring.
+- If one is missing, the answer stays yes. Make sure that its task has ended, and then reset that device.
 
 ## Resetting a device
 When the guest resets a device, reboots or is gone, **close or abandon each of the device's rings, and don't complete what's in flight.** The guest's new driver would take those answers for its own.
@@ -166,7 +175,7 @@ Closing and abandoning are the only ways to give up a request in flight. They ne
 
 Once the new driver has cleared its rings, attach to them as you did at first. `Ring.new` fails with `not_cleared` unless both of the host's counters in the ring are 0. **Only those two counters are checked,** so a guest may post and set its threshold before you attach, and any old posts that it still counts are served as new.
 
-A new `Ring` protects nothing, so give it its list again. If a ring has moved, give the rings of the guest's other devices new lists too. The requests that they already have, in flight or waiting, keep their buffers, so finish those before you serve the ring in its new place.
+A new `Ring` protects nothing, so give it its list again. If a ring has moved, give the rings of the guest's other devices new lists too. The requests that they already have, in flight or waiting, keep their buffers, so ask those rings `can_write_protected`, as above, before you serve the ring in its new place.
 
 ## Snapshots, and moving a guest
 A save has the ring's place, counts and protected stretches, and each request's tag, buffers and cursors, whether it's in flight or waiting. It has no payloads, and none of your device's own records, so keep those beside it, in the order in which you list the requests. A notification that's due is in it, but one that you've taken is yours to deliver.
@@ -207,7 +216,7 @@ fn move_guest(
 
 `reset` is the one above, which gives up the ring. On the new host, finish the restored requests and poll the ring, since a request, a post or a notification may be waiting. They belong to the new ring alone, and the old ring's to the old one.
 
-**If the guest has several rings, have each restored ring protect the others again,** as `attach` does, before you take a post. The checksum only catches accidents, so a forged save may have left them off its list. Its requests keep their buffers, even in a protected stretch, and that includes the waiting ones that `next` will return.
+**If the guest has several rings, have each restored ring protect the others again,** as `attach` does, before you take a post. The checksum only catches accidents, so a forged save may have left them off its list. Its requests keep their buffers, even in a protected stretch, and that includes the waiting ones that `next` will return. So then ask each ring `can_write_protected`, and treat a yes as you would for a new ring.
 
 Restoring fails with the first of these that applies:
 
@@ -333,7 +342,7 @@ These hold whatever is in guest memory. Each is about one call, unless it names 
 
 Besides examples, the tests in tests/ compare the package with a plain host, while a guest scribbles on its ring and reboots, and saves are restored or forged. test/sizes.stet moves chunks of up to 8 MiB through the built code, and test/largest.stet runs the largest ring, chains and saves.
 
-**Checked at run time,** with a panic: that the memory still holds the ring, and hasn't shrunk since a cursor's request was accepted, that each chunk `write_in_place` lends is in it, that `fill` counts no more than its chunk, that `close` and `save` are given every request in flight, and that a request is completed, put back, saved or given up on the `Ring` that it came from, and not on one that replaced it, on one that was restored from it, or on another guest's. A ring knows its own requests by a random 63-bit id.
+**Checked at run time,** with a panic: that the memory still holds the ring, and hasn't shrunk since a cursor's request was accepted, that each chunk `write_in_place` lends is in it, that `fill` counts no more than its chunk, that `close` and `save` are given every request in flight, and that a request is completed, put back, saved, asked about or given up on the `Ring` that it came from, and not on one that replaced it, on one that was restored from it, or on another guest's. A ring knows its own requests by a random 63-bit id.
 
 ## Speed
 Once its lists have grown, a ring doesn't allocate. bench/main.stet times the host's whole share of a request, with the data in the cache. These are from one x86-64 core:

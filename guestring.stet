@@ -163,6 +163,16 @@ pub fn Ring.protect(edit self, stretches: [Stretch]) fails OverlapsRing {
   @index = StretchIndex.new(stretches)
 }
 
+// Whether any of its requests, in flight or waiting, has a byte left to write that it now protects.
+// Those in flight may be listed in any order. One that's missing might, so then the answer is yes.
+pub fn Ring.can_write_protected(self, requests: [Request]) -> Bool {
+  require requests.all(request => request.writer.ring_id == @id)
+
+  requests.size < @in_flight()
+    or requests.any(request => request.writer.rest_overlaps(@index))
+    or @waiting_requests.any(request => request.writable.rest_overlaps(@index))
+}
+
 // How many requests have been accepted, and are neither completed nor waiting.
 pub fn Ring.in_flight(self) -> Size { @taken - @completed - @waiting() }
 

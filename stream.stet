@@ -4,6 +4,8 @@ must only panic explicitly
 
 part proofs/stream
 
+import ./stretch_index { StretchIndex }
+
 // A stretch of guest memory.
 pub data Piece { address: Size, size: u32 }
 
@@ -94,6 +96,17 @@ pub inline fn Stream.advance(edit self, limit: Size) -> Piece {
 
   @position += taken.size
   taken
+}
+
+// Whether any byte that it hasn't passed is in one of the stretches.
+pub fn Stream.rest_overlaps(self, protected: StretchIndex) -> Bool {
+  for at in @index..@pieces.size {
+    piece = @pieces[at]
+    passed = if at == @index { @offset } else { 0 }
+    if protected.overlaps(piece.address + passed, piece.end()) { return true }
+  }
+
+  false
 }
 
 // What a save keeps of a stream. `pieces` includes those that have been passed.

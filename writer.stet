@@ -9,6 +9,7 @@ part proofs/writer
 
 import ./reader { Reader }
 import ./stream { Piece, SavedStream, Stream, TooShort, address_of }
+import ./stretch_index { StretchIndex }
 
 // The guest's tag is kept with the count, so that neither can be swapped for another request's. A
 // Writer can't be copied or dropped, which is why its request is completed or given up exactly
@@ -34,6 +35,10 @@ internal fn Writer.finish(take self) -> Stream {
 }
 
 internal fn Writer.saved(self) -> SavedStream { @stream.saved() }
+
+internal fn Writer.rest_overlaps(self, protected: StretchIndex) -> Bool {
+  @stream.rest_overlaps(protected)
+}
 
 pub fn Writer.written(self) -> Size { @stream.position }
 

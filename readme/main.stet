@@ -77,10 +77,14 @@ fn attach(memory: [u8], a_address: u64, b_address: u64) -> (Ring, Ring) {
   (a, b)
 }
 
-fn attach_later(edit a: Ring, memory: [u8], b_address: u64) -> Ring {
+data AimedAtRing {}
+
+// `a` is already being served, and `held` has its requests in flight.
+fn attach_later(edit a: Ring, held: [Request], memory: [u8], b_address: u64) -> Ring {
   var b = Ring.new(memory, b_address, 8, a.limits)
   a.protect([b.place()])
   b.protect([a.place()])
+  if a.can_write_protected(held) { fail AimedAtRing {} }
   b
 }
 

@@ -121,7 +121,7 @@ test "a guest moves unless a request was lost, and then it stays" (fates: Fates)
 
 // Attaches a second ring at 512, polls both, and returns how many posts the second took.
 fn Machine.serve_later_ring(edit self) -> Int {
-  var later = attach_later(edit @ring, @memory, 512)
+  var later = attach_later(edit @ring, @held, @memory, 512)
   poll(edit @ring, edit @memory)
   poll(edit later, edit @memory)
   later.taken
@@ -132,7 +132,12 @@ test "a ring isn't served while an old request's reply could post on it" {
   machine.memory[2000] = 8
   machine.accept(7, [readable(2000, 4), writable(512, 4)])
   machine.put_back(7)
-  expect machine.serve_later_ring() fails _
+  expect machine.serve_later_ring() fails AimedAtRing {}
+
+  // This is README's way to turn a yes into a no.
+  expect machine.next_tag() == 7
+  machine.complete(7, status: 1)
+  expect (machine.serve_later_ring() catch e { panic("{e}") }) == 0
   machine.close()
 }
 
@@ -148,6 +153,9 @@ fn with_old_requests(seed: Int) -> Machine {
     machine.accept(u32(tag), buffers)
     machine.held.reverse()
     machine.write("\0".repeat(rng.below(machine.held[0].writer.remaining() + 1)))
+  }
+
+  for tag in 0..machine.ring.taken {
     if rng.chance(0.5) { machine.put_back(u32(tag)) }
   }
 
@@ -156,7 +164,10 @@ fn with_old_requests(seed: Int) -> Machine {
 
 test "a later ring is refused exactly when finishing the old requests would change it" (seed: Int) {
   var machine = with_old_requests(seed), is_refused = false
-  _ = attach_later(edit machine.ring, machine.memory, 512) catch _ { is_refused = true }
+  _ = attach_later(edit machine.ring, machine.held, machine.memory, 512) catch _ {
+    is_refused = true
+  }
+
   while machine.next() is not none {}
   for edit request in machine.held {
     reply = "x".repeat(request.writer.remaining())

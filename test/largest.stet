@@ -226,6 +226,27 @@ fn longest_restored_list() {
   restored.close(held)
 }
 
+// 1024 requests have 1024 buffers each, which lie between 100,000 stretches. Half of them wait.
+fn fullest_question() {
+  var memory = List.filled(1 << 20, u8(0))
+  var driver = Guest.new(edit memory, Layout { address: 0, slots: 1024 })
+  var ring = Ring.new(memory, 0, 1024), held = List<Request>()
+  buffers = List.filled_by(1024, i => writable(u64((1 << 17) + 194 * i + 1), 1))
+  table = indirect(edit memory, 1 << 16, buffers)
+  for i in 0..1024 {
+    driver.post(edit memory, u32(i), 0, [table])
+    held.push(accept(edit ring, edit memory))
+  }
+
+  for _ in 0..512 { ring.put_back(held.remove(0)) }
+  stretches = List.filled_by(100_000, i => Stretch { address: u64((1 << 17) + 2 * i), size: 1 })
+  ring.protect(stretches) catch e { panic("{e}") }
+  began = Clock.monotonic()
+  verify(not ring.can_write_protected(held), "the stretches miss every buffer")
+  verify(Clock.monotonic() - began < 3s, "asking is quick")
+  verify(ring.abandon(held) == 0, "none is missing")
+}
+
 fn main() {
   fullest_ring()
   longest_chain()
@@ -236,4 +257,5 @@ fn main() {
   largest_save()
   fullest_wait()
   longest_restored_list()
+  fullest_question()
 }

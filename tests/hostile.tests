@@ -113,6 +113,13 @@ fn World.protect(edit self) {
   expect is_allowed
 }
 
+fn World.ask(self) {
+  is_yes = @expected.any(each => @host.can_write_protected(each.chain))
+    or @set_aside.any(each => @host.can_write_protected(each.chain))
+  expect @ring.can_write_protected(@requests) == is_yes
+  if @requests.size > 0 { expect @ring.can_write_protected(@requests[1..]) }
+}
+
 fn World.put_back(edit self, which: Int) {
   @ring.put_back(@requests.remove(which))
   @set_aside.push(@expected.remove(which))
@@ -404,6 +411,7 @@ fn run(seed: Int) -> (Set<Int>, Set<Text>) {
     if step == 400 { world.reboot() } else { world.step() }
     expect world.memory == world.expected_memory and world.ring.in_flight() == world.expected.size
     expect world.ring.waiting() == world.set_aside.size
+    world.ask()
     for i, expected in world.expected {
       expect world.requests[i].reader.remaining() == expected.chain.readable.size
       expect world.requests[i].writer.remaining() == expected.chain.writable.size

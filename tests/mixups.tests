@@ -8,7 +8,7 @@ import tasks
 import ../guest { Guest, writable }
 import ../guestring { Request, Ring }
 import ../layout { Layout }
-import ./machine { Machine, after_a_panic }
+import ./machine { Fate, Machine, after_a_panic, after_fates }
 
 // Clears the ring at `address`, as a reset does, and accepts one request on a new Ring.
 fn one_in_flight(edit memory: [u8], address: Size, tag: u32) -> (Ring, Request) {
@@ -93,6 +93,16 @@ test "a ring can't be abandoned with another ring's request, even in place of a 
     (ring, own) = one_in_flight(edit memory, 0, 7)
     (_other_ring, stray) = one_in_flight(edit memory, 512, 7)
     _ = if has_own { ring.abandon([own, stray]) } else { ring.abandon([stray]) }
+    panic("the list was accepted")
+  })
+}
+
+test "a ring can't be asked about another ring's request, even if more of its own are missing" {
+  own = each(0..=2)
+  expect_refusal(() => {
+    machine = after_fates(List.filled(own, Fate.held))
+    other = after_fates([:held])
+    _ = machine.ring.can_write_protected(other.held)
     panic("the list was accepted")
   })
 }

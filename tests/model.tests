@@ -96,6 +96,11 @@ pub fn Host.protect(edit self, stretches: [(i128, i128)]) -> Bool {
   true
 }
 
+// Whether any of the bytes that a chain has left to write is protected.
+pub fn Host.can_write_protected(self, chain: Chain) -> Bool {
+  chain.writable.any(byte => is_in(@protected, byte.address))
+}
+
 fn is_in(stretches: [(i128, i128)], byte: Int) -> Bool {
   stretches.any(((address, size)) => address <= byte < address + size)
 }
