@@ -1,9 +1,9 @@
 // Hosts copy README.md's examples, so they're held to the same rules as the package.
 
-import guestring { OverlapsRing }
+import guestring { Limits, OverlapsRing }
 import random
 import system { FakeLog, FakeStdout }
-import guestring/layout { Completion, Descriptor }
+import guestring/layout { Completion, Descriptor, SlotCount }
 import ../tests/machine { Fate, Machine, after_a_panic, after_fates, halfway }
 
 const readme: Str = embed "../README.md"
@@ -176,4 +176,27 @@ test "a later ring is refused exactly when finishing the old requests would chan
 
   expect is_refused == machine.memory[512..960].has('x')
   machine.close()
+}
+
+// Moves a guest with an idle ring away from a host that has these limits.
+fn moved_guest(slots: SlotCount, from: Limits) -> Machine {
+  var memory = List.filled(1 << 20, u8(0))
+  driver = Guest.new(edit memory, Layout { address: 0, slots })
+  sent = snapshot(Ring.new(memory, 0, u32(slots), from), [], memory) catch e { panic("{e}") }
+  (moved_memory, ring, held) = resume(sent)
+  Machine { memory: moved_memory, driver, ring, held }
+}
+
+test "a moved guest is still held to a limit of 16 bytes" {
+  limits = Limits { max_bytes: 16 }
+  var machine = moved_guest(8, from: limits)
+  machine.driver.post(edit machine.memory, 1, 0, [writable(2000, 200)])
+  expect machine.next() == 4
+  machine.accept(2, [writable(2000, 16)])
+  machine.close()
+}
+
+test "a ring of 2048 slots resumes on a host that allows that many" {
+  large = Limits { max_slots: 2048 }
+  moved_guest(2048, from: large).close()
 }
