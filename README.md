@@ -4,7 +4,7 @@ The host side of a request ring that's shared with a virtual machine you don't t
 Add it with `stet add DIR vm/guestring`, and write `may use Random` below its entry in package.stet. Each `Ring` draws one random number, to know its own requests by. This program is a device that echoes what it's sent:
 
 ```stet
-import vm/guestring { Request, Ring }
+import vm/guestring { Limits, Request, Ring }
 import vm/guestring/guest { Guest, readable, writable }
 import vm/guestring/layout { Layout }
 
@@ -197,8 +197,9 @@ fn snapshot(ring: Ring, held: [Request], memory: [u8]) -> Snapshot {
 }
 
 // This may run in another process. Each time, the new guest gets its own copy of the memory.
-fn resume(snapshot: Snapshot) -> (List<u8>, Ring, List<Request>) {
-  (ring, held) = Ring.restore(snapshot.memory, snapshot.save)
+// `limits` are the receiving host's own. Never take them from a snapshot, which could be forged.
+fn resume(snapshot: Snapshot, limits: Limits) -> (List<u8>, Ring, List<Request>) {
+  (ring, held) = Ring.restore(snapshot.memory, snapshot.save, limits)
   (snapshot.memory, ring, held)
 }
 

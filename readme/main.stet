@@ -1,6 +1,6 @@
 // README.md's examples, so that tests can run them. One of those keeps the two the same.
 
-import guestring { Request, Ring }
+import guestring { Limits, Request, Ring }
 import guestring/guest { Guest, readable, writable }
 import guestring/layout { Layout }
 
@@ -107,8 +107,9 @@ fn snapshot(ring: Ring, held: [Request], memory: [u8]) -> Snapshot {
 }
 
 // This may run in another process. Each time, the new guest gets its own copy of the memory.
-fn resume(snapshot: Snapshot) -> (List<u8>, Ring, List<Request>) {
-  (ring, held) = Ring.restore(snapshot.memory, snapshot.save)
+// `limits` are the receiving host's own. Never take them from a snapshot, which could be forged.
+fn resume(snapshot: Snapshot, limits: Limits) -> (List<u8>, Ring, List<Request>) {
+  (ring, held) = Ring.restore(snapshot.memory, snapshot.save, limits)
   (snapshot.memory, ring, held)
 }
 

@@ -1,6 +1,6 @@
 // Hosts copy README.md's examples, so they're held to the same rules as the package.
 
-import guestring { Limits, OverlapsRing }
+import guestring { OverlapsRing }
 import random
 import system { FakeLog, FakeStdout }
 import guestring/layout { Completion, Descriptor, SlotCount }
@@ -53,7 +53,7 @@ test "a move gives up the ring only if the other host took the guest" {
   var Machine { memory, ring, held, .. } = halfway()
   var open: Ring? = ring
   move_guest(edit open, edit held, memory, sent => {
-    (moved_memory, moved, twins) = resume(sent) catch e { panic("{e}") }
+    (moved_memory, moved, twins) = resume(sent, Limits {}) catch e { panic("{e}") }
     expect moved_memory == memory and twins.map(twin => twin.writer.tag) == [7]
     moved.close(twins)
     is_taken
@@ -178,25 +178,34 @@ test "a later ring is refused exactly when finishing the old requests would chan
   machine.close()
 }
 
-// Moves a guest with an idle ring away from a host that has these limits.
-fn moved_guest(slots: SlotCount, from: Limits) -> Machine {
+// Moves a guest with an idle ring between two hosts that have these limits.
+fn moved_guest(slots: SlotCount, from: Limits, to: Limits) -> Machine {
   var memory = List.filled(1 << 20, u8(0))
   driver = Guest.new(edit memory, Layout { address: 0, slots })
   sent = snapshot(Ring.new(memory, 0, u32(slots), from), [], memory) catch e { panic("{e}") }
-  (moved_memory, ring, held) = resume(sent)
+  (moved_memory, ring, held) = resume(sent, to)
   Machine { memory: moved_memory, driver, ring, held }
 }
 
 test "a moved guest is still held to a limit of 16 bytes" {
   limits = Limits { max_bytes: 16 }
-  var machine = moved_guest(8, from: limits)
+  var machine = moved_guest(8, from: limits, to: limits)
   machine.driver.post(edit machine.memory, 1, 0, [writable(2000, 200)])
   expect machine.next() == 4
   machine.accept(2, [writable(2000, 16)])
   machine.close()
 }
 
-test "a ring of 2048 slots resumes on a host that allows that many" {
-  large = Limits { max_slots: 2048 }
-  moved_guest(2048, from: large).close()
+fn move_large_ring(to: Limits) { moved_guest(2048, Limits { max_slots: 2048 }, to).close() }
+
+test "a ring of 2048 slots resumes only on a host that allows that many" {
+  expect move_large_ring(to: Limits { max_slots: 2048 }) succeeds
+  expect move_large_ring(to: Limits { max_slots: 1024 }) fails :over_limits
+}
+
+test "a moved guest has the receiving host's limits, and none of the sender's" {
+  to = Limits { max_slots: 16, max_buffers: 3, max_bytes: 5 }
+  machine = moved_guest(8, from: Limits { max_slots: 8, max_buffers: 9, max_bytes: 99 }, to: to)
+  expect machine.ring.limits == to
+  machine.close()
 }
