@@ -1,6 +1,6 @@
 // Hosts copy README.md's examples, so they're held to the same rules as the package.
 
-import guestring { OverlapsRing }
+import guestring { BadPostCount, OverlapsRing }
 import random
 import system { FakeLog, FakeStdout }
 import guestring/layout { Completion, Descriptor, SlotCount }
@@ -207,5 +207,43 @@ test "a moved guest has the receiving host's limits, and none of the sender's" {
   to = Limits { max_slots: 16, max_buffers: 3, max_bytes: 5 }
   machine = moved_guest(8, from: Limits { max_slots: 8, max_buffers: 9, max_bytes: 99 }, to: to)
   expect machine.ring.limits == to
+  machine.close()
+}
+
+fn interrupts() -> Size { Console.out.utf8_lossy().count("interrupt") }
+
+test "the console interrupts for a request that it finishes after the count has gone bad" {
+  var machine = Machine.new(), socket = Socket { room: 3 }
+  machine.memory[1000..1005].copy_from("hello")
+  machine.driver.notify_after(edit machine.memory, 1)
+  machine.driver.post(edit machine.memory, 7, 0, [readable(1000, 5)])
+  expect poll_console(edit machine.ring, edit machine.memory, edit socket) succeeds
+  expect interrupts() == 0
+
+  machine.memory.store_le32(0, 100)
+  socket.room = 100
+  for _ in 0..2 {
+    expect poll_console(edit machine.ring, edit machine.memory, edit socket) fails BadPostCount {
+      posted: 100,
+    }
+
+    expect interrupts() == 1
+  }
+
+  expect machine.collect() == Completion { tag: 7 }
+  machine.close()
+}
+
+test "echo interrupts for a threshold that's lowered as the count goes bad" {
+  var machine = Machine.new()
+  machine.driver.notify_after(edit machine.memory, 2)
+  machine.driver.post(edit machine.memory, 7, 0, [writable(1000, 5)])
+  expect poll(edit machine.ring, edit machine.memory) succeeds
+  expect interrupts() == 0
+
+  machine.driver.notify_after(edit machine.memory, 1)
+  machine.memory.store_le32(0, 100)
+  expect poll(edit machine.ring, edit machine.memory) fails BadPostCount { posted: 100 }
+  expect interrupts() == 1
   machine.close()
 }
