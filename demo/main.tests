@@ -1,4 +1,5 @@
 import system { FakeLog, FakeStdout }
+import ../tests/polling { expect_timely_interrupts }
 
 test "the demo answers all four posts, and interrupts the guest once" {
   var stdout = FakeStdout.new()
@@ -48,4 +49,18 @@ test "any mix of good and bad posts gives one interrupt if it reaches the thresh
   threshold = each(1..=5)
   are_good = List.filled_by(count, i => (good_bits >> i) % 2 == 1)
   expect interrupts_for(are_good, u32(threshold)) == if threshold <= count { 1 } else { 0 }
+}
+
+test "the demo gives each interrupt that's due, and reports each bad count" (seed: Int) {
+  var stdout = FakeStdout.new()
+  expect_timely_interrupts(seed, (edit ring, edit memory, is_bad) => {
+    with Console = edit stdout {
+      var queue = List<Request>(), is_reported = false
+      take_posts(edit ring, edit memory, edit queue) catch _ { is_reported = true }
+      serve(edit ring, edit memory, queue)
+      expect is_reported == is_bad
+    }
+
+    stdout.out.utf8_lossy().count("interrupting")
+  })
 }

@@ -5,6 +5,7 @@ import random
 import system { FakeLog, FakeStdout }
 import guestring/layout { Completion, Descriptor, SlotCount }
 import ../tests/machine { Fate, Machine, after_a_panic, after_fates, halfway }
+import ../tests/polling { expect_timely_interrupts }
 
 const readme: Str = embed "../README.md"
 const source: Str = embed "main.stet"
@@ -246,4 +247,23 @@ test "echo interrupts for a threshold that's lowered as the count goes bad" {
   expect poll(edit machine.ring, edit machine.memory) fails BadPostCount { posted: 100 }
   expect interrupts() == 1
   machine.close()
+}
+
+test "echo gives each interrupt that's due, and reports each bad count" (seed: Int) {
+  expect_timely_interrupts(seed, (edit ring, edit memory, is_bad) => {
+    var is_reported = false
+    poll(edit ring, edit memory) catch _ { is_reported = true }
+    expect is_reported == is_bad
+    interrupts()
+  })
+}
+
+test "the console does too, though it only looks at the count while it has room" (seed: Int) {
+  var rng = random.new(seed)
+  expect_timely_interrupts(seed, (edit ring, edit memory, is_bad) => {
+    var socket = Socket { room: rng.below(12) }, is_reported = false
+    poll_console(edit ring, edit memory, edit socket) catch _ { is_reported = true }
+    expect is_reported == (is_bad and socket.room > 0)
+    interrupts()
+  })
 }
