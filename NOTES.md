@@ -10,7 +10,7 @@
 3. Once a request is accepted, changing its descriptors has no effect on it.
 4. A device reads the readable buffers and writes the writable ones, in the chain's order, and touches nothing else.
 5. Each accepted request completes once, on the `Ring` that accepted it, in whatever order the device likes, with the exact count of bytes written. The exceptions are a request that's lost to a panic, and one that's given up when its ring is closed or abandoned. That includes one that's waiting, for which dropping the ring counts as closing it. No request is two of completed, given up and lost. A restored ring is a new `Ring` with requests of its own, and this holds for it and for the saved one, each by itself.
-6. The guest isn't notified before its threshold is reached, and is notified once it is.
+6. The guest isn't notified before its threshold is reached, and is notified once it is, even if its count of posts is bad.
 7. No request that's taken while a stretch is protected can write a byte of that stretch. A request is taken once, when it's accepted, and not again when it comes back. A ring always protects its own place.
 8. Protecting, closing, saving and putting back cost nothing to a host that doesn't use them: they don't change its answers, or slow it down.
 9. A guest can't tell that its ring was saved and restored. With the same memory, limits and calls, every later answer and byte is the same, so requests that were waiting still wait, in the same order. Saving changes nothing, and restoring writes nothing.
@@ -37,6 +37,7 @@
 - A rejection's completion counts toward the threshold.
 - A threshold stands for the count nearest to the host's, so it can be up to 2^31 ahead. One that's set after it was passed still gets a notification, unless one has been given since. A cleared ring's threshold of 0 asks for none until the count wraps.
 - `BadPostCount` doesn't disable the ring. Requests in flight can still complete or be put back, and `next` takes posts again if the guest mends its count.
+- README.md's console only asks for a post while its socket has room, so it only reports a bad count then.
 - A request that's missing when its ring is abandoned, but is still alive, can't be completed or given up afterward.
 - Closing or abandoning a ring leaves posts that weren't taken unanswered, and drops a notification that was due but not taken.
 - A save with several faults is named for the first of a wrong checksum, an unknown version, other damage, the limits, and leaving memory. So a changed byte is damage even if it's in the version.

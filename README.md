@@ -4,7 +4,7 @@ The host side of a request ring that's shared with a virtual machine you don't t
 Add it with `stet add DIR vm/guestring`, and write `may use Random` below its entry in package.stet. Each `Ring` draws one random number, to know its own requests by. This program is a device that echoes what it's sent:
 
 ```stet
-import vm/guestring { Limits, Request, Ring }
+import vm/guestring { Arrival, Limits, Request, Ring }
 import vm/guestring/guest { Guest, readable, writable }
 import vm/guestring/layout { Layout }
 
@@ -15,9 +15,21 @@ fn echo(edit request: Request, edit memory: [u8]) -> u16 {
   0
 }
 
+fn interrupt_if_due(edit ring: Ring, memory: [u8]) {
+  if ring.take_notification(memory) { Console.print("interrupt") }
+}
+
+// A bad count of posts ends a poll, and the guest may still be owed an interrupt.
+fn next_arrival(edit ring: Ring, edit memory: [u8]) -> Arrival? {
+  ring.next(edit memory) catch bad_count {
+    interrupt_if_due(edit ring, memory)
+    fail bad_count
+  }
+}
+
 // Run this when the guest says that it has posted. It fails if the guest has broken its ring.
 fn poll(edit ring: Ring, edit memory: [u8]) {
-  while ring.next(edit memory) is some(arrival) {
+  while next_arrival(edit ring, edit memory) is some(arrival) {
     match take arrival {
       :accepted(accepted) => {
         var request = accepted
@@ -28,7 +40,7 @@ fn poll(edit ring: Ring, edit memory: [u8]) {
     }
   }
 
-  if ring.take_notification(memory) { Console.print("interrupt") }
+  interrupt_if_due(edit ring, memory)
 }
 
 fn main() {
@@ -59,7 +71,7 @@ Guest memory is one slice, whose indexes are the guest's addresses. Pass the sam
 | `ring.place()` | Returns the `Stretch { address, size }` that the ring takes up. |
 | `ring.next(edit memory)` | Takes the oldest post, and returns `:accepted(request)`, `:rejected(fault)` or none. A rejected post has already been answered. It fails with `BadPostCount` if the guest's count is impossible. While any request is waiting, it returns one of those instead. |
 | `ring.complete(edit memory, request, status)` | Answers a request, with the count that its writer kept. |
-| `ring.take_notification(memory)` | Says whether to interrupt the guest. Call it after each batch of the two above. |
+| `ring.take_notification(memory)` | Says whether to interrupt the guest. Call it after each batch of the two above, even if `next` failed. |
 | `ring.put_back(request)` | Hands a request in flight back to the ring, where it waits for `next`. It panics if the request is another ring's. |
 | `ring.close(requests)` | Uses up the ring, and gives up its requests. You list those in flight, in any order, and not those that are waiting. It panics if one is missing, or is another ring's. |
 | `ring.abandon(requests)` | Does the same with whichever requests in flight you still have, and returns how many were missing. It panics if one is another ring's. |
@@ -81,7 +93,7 @@ A cursor that's asked for more than it has left fails with `TooShort`, and chang
 - **A chain's readable and writable buffers may overlap.** What `copy_from` gives between them may then depend on how they're split: "abcd" can arrive as "abab". Only that guest's own data is affected.
 
 ## Putting a request back
-A device that can't finish a request yet can put it back, as often as it likes. `next` returns the waiting requests before any post, even if the guest's count has gone bad. So **once you've put one back, stop polling until you have room,** or you'll get it again at once, forever. Then poll without being asked, since the guest can't tell that anything is waiting.
+A device that can't finish a request yet can put it back, as often as it likes. `next` returns the waiting requests before any post, even if the guest's count has gone bad. So **once you've put one back, stop polling until you have room,** or you'll get it again at once, forever. Then poll without being asked, since the guest can't tell that anything is waiting. This console uses the first example's `next_arrival` and `interrupt_if_due`:
 
 ```stet
 // It stands in for a socket that can take `room` more bytes.
@@ -89,7 +101,7 @@ data Socket { sent: List<u8> = [], room: Size = 0 }
 
 // Run this when the guest says that it has posted, and when the socket has room again.
 fn poll_console(edit ring: Ring, edit memory: [u8], edit socket: Socket) {
-  while socket.room > 0 and ring.next(edit memory) is some(arrival) {
+  while socket.room > 0 and next_arrival(edit ring, edit memory) is some(arrival) {
     match take arrival {
       :accepted(accepted) => {
         var request = accepted
@@ -109,7 +121,7 @@ fn poll_console(edit ring: Ring, edit memory: [u8], edit socket: Socket) {
     }
   }
 
-  if ring.take_notification(memory) { Console.print("interrupt") }
+  interrupt_if_due(edit ring, memory)
 }
 ```
 

@@ -328,7 +328,7 @@ fn WaitingRequest.into_request(take self, ring_id: Int) -> Request {
 
 // Says whether to interrupt the guest now: its threshold has been reached, and hadn't been at the
 // last notification. Call it after each batch of `next` and `complete` calls, since a rejection
-// counts too.
+// counts too, and even if `next` failed.
 pub fn Ring.take_notification(edit self, memory: [u8]) -> Bool {
   require @layout.end() <= memory.size
 

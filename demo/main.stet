@@ -26,6 +26,8 @@ fn interrupt_if_due(edit ring: Ring, memory: [u8]) {
 
 // The host runs this when the guest says that it has posted. It fails if the ring is broken.
 fn take_posts(edit ring: Ring, edit memory: [u8], edit queue: List<Request>) {
+  // The guest may have lowered its threshold, and there may be nothing more to answer.
+  interrupt_if_due(edit ring, memory)
   while ring.next(edit memory) is some(arrival) {
     match take arrival {
       :accepted(request) => queue.push(request)

@@ -1,6 +1,6 @@
 // README.md's examples, so that tests can run them. One of those keeps the two the same.
 
-import guestring { Limits, Request, Ring }
+import guestring { Arrival, Limits, Request, Ring }
 import guestring/guest { Guest, readable, writable }
 import guestring/layout { Layout }
 
@@ -11,9 +11,21 @@ fn echo(edit request: Request, edit memory: [u8]) -> u16 {
   0
 }
 
+fn interrupt_if_due(edit ring: Ring, memory: [u8]) {
+  if ring.take_notification(memory) { Console.print("interrupt") }
+}
+
+// A bad count of posts ends a poll, and the guest may still be owed an interrupt.
+fn next_arrival(edit ring: Ring, edit memory: [u8]) -> Arrival? {
+  ring.next(edit memory) catch bad_count {
+    interrupt_if_due(edit ring, memory)
+    fail bad_count
+  }
+}
+
 // Run this when the guest says that it has posted. It fails if the guest has broken its ring.
 fn poll(edit ring: Ring, edit memory: [u8]) {
-  while ring.next(edit memory) is some(arrival) {
+  while next_arrival(edit ring, edit memory) is some(arrival) {
     match take arrival {
       :accepted(accepted) => {
         var request = accepted
@@ -24,7 +36,7 @@ fn poll(edit ring: Ring, edit memory: [u8]) {
     }
   }
 
-  if ring.take_notification(memory) { Console.print("interrupt") }
+  interrupt_if_due(edit ring, memory)
 }
 
 fn main() {
@@ -46,7 +58,7 @@ data Socket { sent: List<u8> = [], room: Size = 0 }
 
 // Run this when the guest says that it has posted, and when the socket has room again.
 fn poll_console(edit ring: Ring, edit memory: [u8], edit socket: Socket) {
-  while socket.room > 0 and ring.next(edit memory) is some(arrival) {
+  while socket.room > 0 and next_arrival(edit ring, edit memory) is some(arrival) {
     match take arrival {
       :accepted(accepted) => {
         var request = accepted
@@ -66,7 +78,7 @@ fn poll_console(edit ring: Ring, edit memory: [u8], edit socket: Socket) {
     }
   }
 
-  if ring.take_notification(memory) { Console.print("interrupt") }
+  interrupt_if_due(edit ring, memory)
 }
 
 // The guest chose both addresses. This fails if the rings overlap, and then you mustn't serve them.
