@@ -1,18 +1,17 @@
 # Notes
 
 ## Open questions about the spec
-- Should the compiler make a host close every ring? Today a ring may be dropped, which gives up the requests that wait on it, just as closing it would. Refusing that would stop every host that drops a ring from compiling, even one that never puts a request back.
-- Is about 2 ns a request within rule 8? That's what a host that never puts one back pays, since `next` has to look for a waiting request, and a device can no longer be compiled for cursors that start at 0. It's 5 to 10% of the benchmark's smallest request, and is lost in the noise for the others.
+None.
 
 ## Rules that must always hold
 1. Nothing that a guest puts in its memory can crash the host, hang it, or make it reach outside that memory. Where a guest has several rings, that relies on the host having each ring protect the others.
 2. A chain that loops, leaves guest memory or is too long is rejected, and none of its buffers is written. A good chain is accepted.
 3. Once a request is accepted, changing its descriptors has no effect on it.
 4. A device reads the readable buffers and writes the writable ones, in the chain's order, and touches nothing else.
-5. Each accepted request completes once, on the `Ring` that accepted it, in whatever order the device likes, with the exact count of bytes written. The exceptions are a request that's lost to a panic, and one that's given up when its ring is closed or abandoned. That includes one that's waiting, for which dropping the ring counts as closing it. No request is two of completed, given up and lost. A restored ring is a new `Ring` with requests of its own, and this holds for it and for the saved one, each by itself.
+5. Each accepted request completes once, on the `Ring` that accepted it, in whatever order the device likes, with the exact count of bytes written. The exceptions are a request that's lost to a panic, and one that's given up when its ring is closed or abandoned. A ring may also be dropped, which gives up its waiting requests. No request is two of completed, given up and lost. A restored ring is a new `Ring` with requests of its own, and this holds for it and for the saved one, each by itself.
 6. The guest isn't notified before its threshold is reached, and is notified once it is, even if its count of posts is bad.
 7. No request that's taken while a stretch is protected can write a byte of that stretch. A request is taken once, when it's accepted, and not again when it comes back. A ring always protects its own place.
-8. Protecting, closing, saving and putting back cost nothing to a host that doesn't use them: they don't change its answers, or slow it down.
+8. Protecting, closing, saving and putting back cost nothing to a host that doesn't use them: they don't change its answers, or slow it down. The one exception, which the owner accepts, is that allowing for putting back costs every request about 2 ns.
 9. A guest can't tell that its ring was saved and restored. With the same memory, limits and calls, every later answer and byte is the same, so requests that were waiting still wait, in the same order. Saving changes nothing, and restoring writes nothing.
 10. No save, however it was made, can crash or hang the host, then or later, or give a request that reaches outside guest memory or can write its own ring. As in rule 1, a guest with several rings relies on the host having each restored ring protect the others.
 11. Restoring takes time and room in proportion to the save's real size, whatever the save claims to hold.
