@@ -301,7 +301,7 @@ No ring could give a save in which any of these is so, and it's damaged whatever
 ## What's proved
 These hold whatever is in guest memory. Each is about one call, unless it names several. They have two gaps in common:
 - "Guest memory" is whatever slice you pass. Nothing shows that it's the right guest's.
-- Protected stretches only bind new posts. A request that's in flight or waiting may write to one that was protected after it was accepted, and a request from a forged save may write to any.
+- Protected stretches only bind new posts. A request that's in flight or waiting may write to one that was protected after it was accepted, and a request from a forged save may write to any. `can_write_protected` tells you whether one can.
 
 **Safety**
 - The ring and its cursors stay inside guest memory, and their arithmetic doesn't overflow, short of 2^63 posts. `next`, `read`, `skip`, `write` and `copy_from` always end.
@@ -338,6 +338,10 @@ These hold whatever is in guest memory. Each is about one call, unless it names 
 - `complete`, `protect` and `take_notification` leave the waiting requests alone, and taking a post adds none.
 - Putting back one of the ring's own requests in flight and then calling `next` never panics, and leaves the ring, the request and memory as they were.
 
+**Asking about old requests**
+- `can_write_protected` says yes exactly when you listed fewer requests than are in flight, or one that's listed or waiting has a byte left to write in a protected stretch. It always ends, and never panics for the ring's own requests.
+- After a no, `next`, `write`, `put_back` and `complete` each change no protected byte, and the answer is still no. `copy_from` and `write_in_place` are only proved to stay within the bytes that their writer has left.
+
 **Saves**
 - `save` returns the layout above, of the ring, its requests in flight in the order you listed them and its waiting ones, and nothing else.
 - No bytes make `restore` panic, and reading them always ends. It can't write to memory.
@@ -368,6 +372,8 @@ Once its lists have grown, a ring doesn't allocate. bench/main.stet times the ho
 | A loop, rejected at the default limit | 3.1 µs |
 
 Those rings protect nothing. One that does looks each writable buffer up in a sorted index of its stretches, which `protect` and `restore` build.
+
+`can_write_protected` looks up each buffer that a writer has left in that same index.
 
 Putting a request back and getting it again copies nothing of its chain, so it takes the same time however long that is. Allowing for it costs every request about 2 ns, which only shows in the table's first row.
 

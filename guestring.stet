@@ -167,6 +167,12 @@ pub fn Ring.protect(edit self, stretches: [Stretch]) fails OverlapsRing {
 // Those in flight may be listed in any order. One that's missing might, so then the answer is yes.
 pub fn Ring.can_write_protected(self, requests: [Request]) -> Bool {
   require requests.all(request => request.writer.ring_id == @id)
+  claim never panics
+  claim terminates
+  claim result
+    == not (requests.size >= @in_flight()
+      and requests.all(request => request.writer.rest_misses(@protected))
+      and @waiting_requests.all(request => request.rest_misses(@protected)))
 
   requests.size < @in_flight()
     or requests.any(request => request.writer.rest_overlaps(@index))
@@ -580,6 +586,10 @@ spec fn is_safe_chain(
     and pieces.sum(piece => piece.size) <= limits.max_bytes
     and pieces.all(piece => piece.address + piece.size <= memory_size)
     and writable.all(piece => misses(piece, ring))
+}
+
+spec fn WaitingRequest.rest_misses(self, stretches: [Stretch]) -> Bool {
+  stream.bytes_miss(@writable.pieces, @writable.position, @writable.size, stretches)
 }
 
 // Whether it has the request's tag, buffers and cursors.

@@ -109,6 +109,45 @@ pub fn give_up_one(take ring: Ring, edit memory: [u8]) fails BadPostCount {
   }
 }
 
+pub type DeviceCall = next | write(List<u8>) | put_back | complete
+
+// A ring has said no, and a device makes a call, on any of its requests. That changes no protected
+// byte, and the answer is still no. So the same goes for any run of such calls.
+pub fn call_after_a_no(
+  edit ring: Ring,
+  edit memory: [u8],
+  edit held: List<Request>,
+  call: DeviceCall,
+  which: Size,
+) {
+  require ring.layout.end() <= memory.size, held.size == ring.in_flight()
+  require held.all(request => request.writer.ring_id == ring.id)
+  require not ring.can_write_protected(held), call is :next or which < held.size
+  claim held.size == ring.in_flight() and held.all(request => request.writer.ring_id == ring.id)
+  claim not ring.can_write_protected(held)
+  claim every stretch in ring.protected {
+    every at in 0..memory.size {
+      if stretch.address <= at < stretch.address + stretch.size { memory[at] == (old memory)[at] }
+    }
+  }
+
+  match call {
+    :next => {
+      arrival = ring.next(edit memory) catch _ { return } else return
+      match take arrival {
+        :accepted(request) => {
+          proof stream.bytes_are_in_pieces(request.writer.pieces())
+          held.push(request)
+        }
+        :rejected(_) => {}
+      }
+    }
+    :write(reply) => held[which].writer.write(edit memory, reply) catch _ {}
+    :put_back => ring.put_back(held.remove(which))
+    :complete => ring.complete(edit memory, held.remove(which))
+  }
+}
+
 // A host saves a ring and restores it with the same limits. That works, and changes nothing but the
 // ring's id, so long as each request is as `next` gives it, wherever its cursors have moved since.
 pub fn save_and_restore(ring: Ring, requests: [Request], memory: [u8]) -> (Ring, List<Request>)

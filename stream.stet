@@ -4,6 +4,7 @@ must only panic explicitly
 
 part proofs/stream
 
+import ./chain { Stretch, misses_all }
 import ./stretch_index { StretchIndex }
 
 // A stretch of guest memory.
@@ -40,6 +41,11 @@ pub spec fn left_in_piece(pieces: [Piece], n: Int) -> Int {
   if pieces.is_empty() { return 0 }
   before = pieces[..pieces.size - 1]
   if n < total_size(before) { left_in_piece(before, n) } else { total_size(pieces) - n }
+}
+
+// Whether none of the pieces' bytes, from number `start` up to `end`, is in one of the stretches.
+pub spec fn bytes_miss(pieces: [Piece], start: Int, end: Int, stretches: [Stretch]) -> Bool {
+  every n in start..end { misses_all(address_of(pieces, n), 1, stretches) }
 }
 
 // Makes an empty stream over a memory of this size, which reuses the room in `spare`.
@@ -100,9 +106,14 @@ pub inline fn Stream.advance(edit self, limit: Size) -> Piece {
 
 // Whether any byte that it hasn't passed is in one of the stretches.
 pub fn Stream.rest_overlaps(self, protected: StretchIndex) -> Bool {
+  claim result == not bytes_miss(@pieces, @position, @size, protected.stretches)
+
   for at in @index..@pieces.size {
+    invariant bytes_miss(@pieces, @position, total_size(@pieces[..at]), protected.stretches)
+
     piece = @pieces[at]
     passed = if at == @index { @offset } else { 0 }
+    proof rest_of_piece_misses(@pieces, at, passed, protected.stretches)
     if protected.overlaps(piece.address + passed, piece.end()) { return true }
   }
 

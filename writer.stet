@@ -7,6 +7,7 @@ must only panic explicitly
 
 part proofs/writer
 
+import ./chain { Stretch }
 import ./reader { Reader }
 import ./stream { Piece, SavedStream, Stream, TooShort, address_of }
 import ./stretch_index { StretchIndex }
@@ -54,6 +55,11 @@ pub spec fn Writer.pieces(self) -> List<Piece> { @stream.pieces }
 // The size of the memory that the buffers were checked against. Each call requires at least this
 // much.
 pub fn Writer.memory_size(self) -> Size { @stream.memory_size }
+
+// Whether none of the bytes that it has left is in one of the stretches.
+internal spec fn Writer.rest_misses(self, stretches: [Stretch]) -> Bool {
+  stream.bytes_miss(@pieces(), @written(), @written() + @remaining(), stretches)
+}
 
 // Whether each byte that differs between two memories is one that was written since `start`.
 internal spec fn Writer.accounts_for(self, before: [u8], after: [u8], start: Int) -> Bool {

@@ -32,3 +32,19 @@ pub proof fn bytes_are_in_pieces(pieces: [Piece]) {
 
   if pieces.size > 0 { bytes_are_in_pieces(pieces[..pieces.size - 1]) }
 }
+
+// What is left of a piece misses the stretches exactly when each of its bytes does.
+proof fn rest_of_piece_misses(pieces: [Piece], index: Int, passed: Int, stretches: [Stretch]) {
+  require 0 <= index < pieces.size, 0 <= passed <= pieces[index].size
+
+  spec piece = pieces[index]
+  spec first = total_size(pieces[..index])
+  claim misses_all(piece.address + passed, piece.size - passed, stretches)
+    == bytes_miss(pieces, first + passed, first + piece.size, stretches)
+
+  addresses_in_piece(pieces, index)
+  prove every stretch in stretches {
+    at = max(piece.address + passed, Int(stretch.address))
+    if at < piece.address + piece.size { address_of(pieces, first + at - piece.address) == at }
+  }
+}
