@@ -356,6 +356,7 @@ pub fn Ring.take_notification(edit self, memory: [u8]) -> Bool {
 
 // Gives up a ring, its waiting requests, and all of those in flight, which may be listed in any
 // order. It isn't given the guest's memory, so it can't answer any of them.
+// allow(slow-guard): giving the requests up goes through the same list.
 pub fn Ring.close(take self, take requests: List<Request>) {
   // Requests can't be copied, so this many of its own are all of them.
   require requests.size == @in_flight(), requests.all(request => request.writer.ring_id == @id)
