@@ -227,9 +227,9 @@ fn move_guest(
 }
 ```
 
-`reset` is the one above, which gives up the ring. On the new host, finish the restored requests and poll the ring, since a request, a post or a notification may be waiting. They belong to the new ring alone, and the old ring's to the old one.
+`reset` is the one above, which gives up the ring. On the new host, first ask the ring `can_write_protected`, and treat a yes as you would for a new ring. Then finish the restored requests and poll the ring, since a request, a post or a notification may be waiting. They belong to the new ring alone, and the old ring's to the old one.
 
-**If the guest has several rings, have each restored ring protect the others again,** as `attach` does, before you take a post. The checksum only catches accidents, so a forged save may have left them off its list. Its requests keep their buffers, even in a protected stretch, and that includes the waiting ones that `next` will return. So then ask each ring `can_write_protected`, and treat a yes as you would for a new ring.
+**If the guest has several rings, have each restored ring protect the others again,** as `attach` does, before you take a post. The checksum only catches accidents, so a forged save may have left them off its list. Its requests keep their buffers, even in a protected stretch, and that includes the waiting ones that `next` will return. So give every ring its list before you ask any.
 
 Restoring fails with the first of these that applies:
 
