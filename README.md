@@ -61,7 +61,7 @@ fn main() {
 demo/main.stet is a small disk that keeps requests and finishes them out of order. Build it with `stet build demo/main.stet -o tmp/demo`.
 
 ## Calls
-Guest memory is one slice, whose indexes are the guest's addresses. Pass the same guest's memory to every call. It may grow, but not shrink. The guest may change it between calls, but not during one, so this doesn't suit a guest that's running on another core.
+Guest memory is one slice, whose indexes are the guest's addresses, with no holes and no memory barriers. Pass the same guest's memory to every call. It may grow, but not shrink. The guest may change it between calls, but not during one, so this doesn't suit a guest that's running on another core.
 
 | Call | What it does |
 |-|-|
@@ -87,9 +87,10 @@ Guest memory is one slice, whose indexes are the guest's addresses. Pass the sam
 
 A cursor that's asked for more than it has left fails with `TooShort`, and changes nothing. Only descriptors are copied, so a payload can change between two reads: check your own copy of a field.
 
-## Three limits to know before you write a device
-- **Passing the right guest's memory is your duty.** Nothing detects another guest's, so a call would read that guest's bytes or write into them, with no error.
+## Four limits to know before you write a device
+- **Passing the right guest's memory is your duty.** Nothing detects another guest's, so a call would read that guest's bytes or write into them, with no error. `copy_from` can't move bytes between two guests.
 - **A copied reader may outlive its request.** It still works once the request is completed, put back or given up, and reads whatever the guest has put there since.
+- **A lent chunk is the guest's memory, and never scratch space.** The guest sees every byte that a `fill` writes, even those that aren't counted.
 - **A chain's readable and writable buffers may overlap.** What `copy_from` gives between them may then depend on how they're split: "abcd" can arrive as "abab". Only that guest's own data is affected.
 
 ## Putting a request back
