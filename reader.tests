@@ -1,4 +1,4 @@
-import ./helpers { stream_of }
+import ./tests/helpers/streams { stream_of }
 
 const letters: List<u8> = copy "abcdefghijklmnop".bytes
 

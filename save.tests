@@ -1,4 +1,4 @@
-import ./tests/plain_save { PlainCursor, PlainRequest, PlainSave, save_of, with_checksum }
+import ./tests/helpers/plain_save { PlainCursor, PlainRequest, PlainSave, save_of, with_checksum }
 
 const most: i128 = (1 << 64) - 1
 

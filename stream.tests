@@ -1,4 +1,4 @@
-import ./helpers { stream_of }
+import ./tests/helpers/streams { stream_of }
 
 test "a stream stops at each piece's end, and leaves out empty pieces" {
   var stream = stream_of([(5, 0), (10, 3), (7, 0), (2, 4)])

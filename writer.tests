@@ -1,6 +1,6 @@
 import sim
 import tasks
-import ./helpers { stream_of }
+import ./tests/helpers/streams { stream_of }
 
 fn dots(count: Size) -> List<u8> { List.filled(count, u8('.')) }
 

@@ -1,5 +1,5 @@
 import system { FakeLog, FakeStdout }
-import ../tests/polling { expect_timely_interrupts }
+import ../tests/helpers/polling { expect_timely_interrupts }
 
 test "the demo answers all four posts, and interrupts the guest once" {
   var stdout = FakeStdout.new()

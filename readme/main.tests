@@ -4,8 +4,8 @@ import guestring { BadPostCount, OverlapsRing }
 import random
 import system { FakeLog, FakeStdout }
 import guestring/layout { Completion, Descriptor, SlotCount }
-import ../tests/machine { Fate, Machine, after_a_panic, after_fates, halfway }
-import ../tests/polling { expect_timely_interrupts }
+import ../tests/helpers/machine { Fate, Machine, after_a_panic, after_fates, halfway }
+import ../tests/helpers/polling { expect_timely_interrupts }
 
 const readme: Str = embed "../README.md"
 const source: Str = embed "main.stet"

@@ -3,7 +3,7 @@
 import ../guest { Guest, writable }
 import ../guestring { Ring }
 import ../layout { Completion }
-import ./machine { Machine, after_a_panic, after_fates, shape }
+import ./helpers/machine { Machine, after_a_panic, after_fates, shape }
 
 test "abandoning counts a lost request, and a new ring answers only its own posts" {
   var Machine { memory, ring, held, .. } = after_a_panic()

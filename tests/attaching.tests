@@ -3,7 +3,7 @@
 import ../guest { Guest, writable }
 import ../guestring { Ring }
 import ../layout { Completion }
-import ./machine { Machine, shape }
+import ./helpers/machine { Machine, shape }
 
 // The memory of a guest whose ring served 5 posts, and was then closed.
 fn used_memory() -> List<u8> {

@@ -6,8 +6,8 @@
 import random { Rng }
 import ../guestring { Limits, Request, Ring, Stretch, TooShort, ring_after }
 import ../layout { Layout }
-import ./model { Chain, Host, bytes_left, chunk_size, cursor_of, load, put, store }
-import ./plain_save { PlainCursor, PlainRequest, PlainSave }
+import ./helpers/model { Chain, Host, bytes_left, chunk_size, cursor_of, load, put, store }
+import ./helpers/plain_save { PlainCursor, PlainRequest, PlainSave }
 
 const memory_size = 900
 const ring_at = 200

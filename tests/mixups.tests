@@ -8,7 +8,7 @@ import tasks
 import ../guest { Guest, writable }
 import ../guestring { Request, Ring }
 import ../layout { Layout }
-import ./machine { Fate, Machine, after_a_panic, after_fates }
+import ./helpers/machine { Fate, Machine, after_a_panic, after_fates }
 
 // Clears the ring at `address`, as a reset does, and accepts one request on a new Ring.
 fn one_in_flight(edit memory: [u8], address: Size, tag: u32) -> (Ring, Request) {

@@ -2,7 +2,7 @@
 
 import ../guest { readable, writable }
 import ../guestring { Stretch }
-import ./machine { Machine }
+import ./helpers/machine { Machine }
 
 fn Machine.protect(edit self, address: u64, size: u64) {
   @ring.protect([Stretch { address, size }]) catch e { panic("{e}") }

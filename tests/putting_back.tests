@@ -3,7 +3,7 @@
 import ../guest { readable, writable }
 import ../guestring { BadPostCount, Stretch }
 import ../layout { Completion }
-import ./machine { Machine, halfway }
+import ./helpers/machine { Machine, halfway }
 
 fn Machine.expect_no_arrival(edit self) {
   if @ring.next(edit @memory) is some(_arrival) { panic("something arrived") }

@@ -3,8 +3,8 @@
 import ../guest { Guest, readable, writable }
 import ../guestring { Limits, Ring, Stretch }
 import ../layout { Completion }
-import ./machine { Machine, halfway, shape }
-import ./plain_save { PlainCursor, PlainRequest, PlainSave, save_of }
+import ./helpers/machine { Machine, halfway, shape }
+import ./helpers/plain_save { PlainCursor, PlainRequest, PlainSave, save_of }
 
 test "a save is laid out as README says, and has no payloads, empty buffers or ring id" {
   var machine = Machine.new()

@@ -1,8 +1,8 @@
 // A guest for any example that polls a ring.
 
 import random
-import ../guest { readable, writable }
-import ../guestring { Ring }
+import ../../guest { readable, writable }
+import ../../guestring { Ring }
 import ./machine { Machine }
 
 // Before each poll the guest may post, move its threshold, and break or mend its count of posts. It

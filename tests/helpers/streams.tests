@@ -1,4 +1,6 @@
-import ./stream { Piece, Stream }
+// Streams for the tests of the cursors, which need no ring.
+
+import ../../stream { Piece, Stream }
 
 // Makes a stream from pairs of an address and a size.
 pub fn stream_of(buffers: [(Size, u32)]) -> Stream {

@@ -2,9 +2,9 @@
 
 import sim
 import tasks
-import ../guest { Guest, readable, writable }
-import ../guestring { Request, Ring }
-import ../layout { Completion, Descriptor, Layout, SlotCount }
+import ../../guest { Guest, readable, writable }
+import ../../guestring { Request, Ring }
+import ../../layout { Completion, Descriptor, Layout, SlotCount }
 
 // It takes 448 bytes.
 pub const shape = Layout { address: 0, slots: 8 }
