@@ -1,4 +1,5 @@
 import system { FakeLog, FakeStdout }
+import ../tests/helpers/machine { Machine }
 import ../tests/helpers/polling { expect_timely_interrupts }
 
 test "the demo answers all four posts, and interrupts the guest once" {
@@ -21,9 +22,8 @@ test "the demo answers all four posts, and interrupts the guest once" {
 
 // Has the host answer a batch of posts, which are each good or not, and counts its interrupts.
 fn interrupts_for(are_good: [Bool], threshold: u32) -> Size {
-  var memory = List.filled(4096, u8(0))
-  var driver = Guest.new(edit memory, Layout { address: 0, slots: 8 })
-  var ring = Ring.new(memory, 0, 8), stdout = FakeStdout.new()
+  var Machine { memory, driver, ring, held } = Machine.new()
+  var stdout = FakeStdout.new()
   for i, is_good in are_good {
     answer = writable(if is_good { 2000 } else { 4090 }, 8)
     driver.post(edit memory, u32(i), u16(2 * i), [readable(1000, 4), answer])
@@ -31,9 +31,8 @@ fn interrupts_for(are_good: [Bool], threshold: u32) -> Size {
 
   driver.notify_after(edit memory, threshold)
   with Console = edit stdout {
-    var queue = List<Request>()
-    take_posts(edit ring, edit memory, edit queue) catch e { panic("{e}") }
-    serve(edit ring, edit memory, queue)
+    take_posts(edit ring, edit memory, edit held) catch e { panic("{e}") }
+    serve(edit ring, edit memory, held)
   }
 
   stdout.out.utf8_lossy().count("interrupting")

@@ -181,11 +181,12 @@ test "a later ring is refused exactly when finishing the old requests would chan
 
 // Moves a guest with an idle ring between two hosts that have these limits.
 fn moved_guest(slots: SlotCount, from: Limits, to: Limits) -> Machine {
-  var memory = List.filled(1 << 20, u8(0))
-  driver = Guest.new(edit memory, Layout { address: 0, slots })
-  sent = snapshot(Ring.new(memory, 0, u32(slots), from), [], memory) catch e { panic("{e}") }
-  (moved_memory, ring, held) = resume(sent, to)
-  Machine { memory: moved_memory, driver, ring, held }
+  sender = Machine.new(slots, limits: from, memory: List.filled(1 << 20, u8(0)))
+  sent = snapshot(sender.ring, sender.held, sender.memory) catch e { panic("{e}") }
+  driver = sender.driver
+  sender.close()
+  (memory, ring, held) = resume(sent, to)
+  Machine { memory, driver, ring, held }
 }
 
 test "a moved guest is still held to a limit of 16 bytes" {

@@ -11,7 +11,7 @@ test "abandoning counts a lost request, and a new ring answers only its own post
   expect ring.abandon(held) == 1 and memory == before
 
   driver = Guest.new(edit memory, shape)
-  var machine = Machine { ring: Ring.new(memory, 0, 8), memory, driver }
+  var machine = Machine.attached(memory, driver)
   machine.accept(10, [writable(1000, 4)])
   machine.complete(10)
   expect machine.collect() == Completion { tag: 10 } and machine.collect() is none

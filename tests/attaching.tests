@@ -26,7 +26,7 @@ test "a guest may post before the host attaches, and restoring doesn't look at t
   var memory = used_memory(), driver = Guest.new(edit memory, shape)
   driver.notify_after(edit memory, 1)
   driver.post(edit memory, 9, 0, [writable(1000, 4)])
-  var machine = Machine { ring: Ring.new(memory, 0, 8), memory, driver }
+  var machine = Machine.attached(memory, driver)
   expect machine.next_tag() == 9 and machine.next() is none
   machine.complete(9)
   expect machine.collect() == Completion { tag: 9 } and machine.is_notified()

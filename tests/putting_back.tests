@@ -5,10 +5,6 @@ import ../guestring { BadPostCount, Stretch }
 import ../layout { Completion }
 import ./helpers/machine { Machine, halfway }
 
-fn Machine.expect_no_arrival(edit self) {
-  if @ring.next(edit @memory) is some(_arrival) { panic("something arrived") }
-}
-
 fn Machine.expect_counts(self, in_flight: Size, waiting: Size) {
   expect @ring.in_flight() == in_flight and @ring.waiting() == waiting
 }

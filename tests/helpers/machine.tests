@@ -3,7 +3,7 @@
 import sim
 import tasks
 import ../../guest { Guest, readable, writable }
-import ../../guestring { Request, Ring }
+import ../../guestring { Limits, Request, Ring }
 import ../../layout { Completion, Descriptor, Layout, SlotCount }
 
 // It takes 448 bytes.
@@ -16,10 +16,25 @@ pub unique type Machine {
   pub held: List<Request> = [],
 }
 
-pub fn Machine.new(slots: SlotCount = shape.slots) -> Machine {
-  var memory = List.filled(4096, u8(0))
-  driver = Guest.new(edit memory, Layout { ..shape, slots })
-  ring = Ring.new(memory, 0, u32(slots)) catch e { panic("{e}") }
+// The guest clears a ring in `memory`, and the host attaches to it.
+pub fn Machine.new(
+  slots: SlotCount = shape.slots,
+  address: Size = shape.address,
+  limits: Limits = Limits {},
+  take memory: List<u8> = List.filled(4096, u8(0)),
+) -> Machine {
+  driver = Guest.new(edit memory, Layout { address, slots })
+  Machine.attached(memory, driver, limits)
+}
+
+// The host attaches to the driver's ring, as it stands.
+pub fn Machine.attached(
+  take memory: List<u8>,
+  driver: Guest,
+  limits: Limits = Limits {},
+) -> Machine {
+  Layout { address, slots } = driver.layout
+  ring = Ring.new(memory, u64(address), u32(slots), limits) catch e { panic("{e}") }
   Machine { memory, driver, ring }
 }
 
@@ -40,9 +55,28 @@ pub fn Machine.next_tag(edit self) -> u32? {
   @held[@held.size - 1].writer.tag
 }
 
+// Unlike `next`, this passes on a bad count of posts.
+pub fn Machine.expect_no_arrival(edit self) {
+  if @ring.next(edit @memory) is some(_arrival) { panic("something arrived") }
+}
+
 pub fn Machine.accept(edit self, tag: u32, buffers: [Descriptor]) {
   @driver.post(edit @memory, tag, 0, buffers)
   expect @next() == 0
+}
+
+// Has a chain posted and answered, and returns the code of the fault that both sides see, or 0.
+pub fn Machine.fault_of(edit self, buffers: [Descriptor]) -> u16 {
+  @driver.post(edit @memory, 1, 0, buffers)
+  fault = u16(@next() else panic("nothing was posted"))
+  if fault == 0 { @complete(1) }
+  expect @collect() == Completion { tag: 1, fault } and @next() is none
+  fault
+}
+
+// Has `count` good chains posted and answered, one at a time.
+pub fn Machine.serve(edit self, count: Size) {
+  for _ in 0..count { expect @fault_of([readable(500, 1)]) == 0 }
 }
 
 pub fn Machine.read(edit self, count: Size) -> Text {
