@@ -89,7 +89,7 @@ pub fn Machine.write(edit self, text: Str) {
   @held[0].writer.write(edit @memory, text) catch e { panic("{e}") }
 }
 
-fn Machine.release(edit self, tag: u32) -> Request {
+pub fn Machine.release(edit self, tag: u32) -> Request {
   at = @held.find_where(request => request.writer.tag == tag) else panic("it isn't held")
   @held.remove(at)
 }
