@@ -1,6 +1,6 @@
 // Hosts copy README.md's examples, so they're held to the same rules as the package.
 
-import guestring { BadPostCount, OverlapsRing }
+import guestring { BadPostCount, OverlapsRing, Stretch }
 import random
 import system { FakeLog, FakeStdout }
 import guestring/layout { Completion, Descriptor, SlotCount }
@@ -47,6 +47,126 @@ test "attached rings protect each other, and can't overlap" {
   (a, b) = attach(memory, 0, 448)
   expect a.protected == [b.place()] and b.protected == [a.place()]
   expect attach(memory, 0, 447) fails OverlapsRing { .. }
+}
+
+// A guest with rings at 0 and 512, which the host serves with `attach` and `poll`.
+unique type TwoRings { memory: List<u8>, a: Ring, b: Ring, a_driver: Guest, b_driver: Guest }
+
+fn TwoRings.new() -> TwoRings {
+  var memory = List.filled(4096, u8(0))
+  a_driver = Guest.new(edit memory, Layout { address: 0, slots: 8 })
+  b_driver = Guest.new(edit memory, Layout { address: 512, slots: 8 })
+  (a, b) = attach(memory, 0, 512)
+  TwoRings { memory, a, b, a_driver, b_driver }
+}
+
+// Polls both rings until they're idle, and returns how many posts each has taken.
+fn TwoRings.run(edit self) -> (Int, Int) {
+  loop {
+    before = (@a.taken, @b.taken)
+    poll(edit @a, edit @memory)
+    poll(edit @b, edit @memory)
+    if (@a.taken, @b.taken) == before { return before }
+  }
+}
+
+test "two rings can't keep the host busy by posting on each other" {
+  var rings = TwoRings.new()
+
+  // Each reply moves the first of a list of counts to the other ring, and shifts the rest down.
+  for i in 0..250 {
+    rings.memory.store_le32(2000 + 4 * i, u32(i + 1))
+    rings.memory.store_le32(3000 + 4 * i, u32(i + 2))
+  }
+
+  to_b = [readable(2000, 1000), writable(512, 4), writable(2000, 996)]
+  to_a = [readable(3000, 1000), writable(0, 4), writable(3000, 996)]
+  rings.a_driver.post(edit rings.memory, 0, 0, to_b)
+  rings.b_driver.post(edit rings.memory, 0, 0, to_a)
+
+  // B's chain is in place, but the guest hasn't posted it.
+  rings.memory.store_le32(rings.b.layout.posted_at(), 0)
+  expect rings.run() == (1, 0)
+}
+
+test "wherever a reply is aimed, the other ring doesn't change" {
+  var rings = TwoRings.new()
+  rings.memory[2000..2004].fill(1)
+  for address in 0..1000 {
+    rings.a_driver.post(edit rings.memory, 1, 0, [readable(2000, 4), writable(u64(address), 4)])
+    expect rings.run() == (address + 1, 0) and rings.a_driver.collect(rings.memory) is not none
+    expect rings.memory[512..960].all(byte => byte == 0)
+  }
+}
+
+test "a chain that would post on the other ring is rejected" {
+  var rings = TwoRings.new()
+  expect rings.a.protected == [Stretch { address: 512, size: 448 }]
+  expect rings.b.protected == [Stretch { address: 0, size: 448 }]
+  rings.memory[2000] = 1
+  rings.a_driver.post(edit rings.memory, 1, 0, [readable(2000, 4), writable(512, 4)])
+  before = copy rings.memory
+  expect rings.run() == (1, 0) and rings.memory[448..] == before[448..]
+  expect rings.a_driver.collect(rings.memory) == Completion { tag: 1, fault: 6, written: 0 }
+}
+
+// Attaches a second ring at 512, polls both, and returns how many posts the second took.
+fn Machine.serve_later_ring(edit self) -> Int {
+  var later = attach_later(edit @ring, @held, @memory, 512)
+  poll(edit @ring, edit @memory)
+  poll(edit later, edit @memory)
+  later.taken
+}
+
+test "a ring isn't served while an old request's reply could post on it" {
+  var machine = Machine.new()
+  machine.memory[2000] = 8
+  machine.accept(7, [readable(2000, 4), writable(512, 4)])
+  machine.put_back(7)
+  expect machine.serve_later_ring() fails AimedAtRing {}
+
+  // This is README's way to turn a yes into a no.
+  expect machine.next_tag() == 7
+  machine.complete(7, status: 1)
+  expect (machine.serve_later_ring() catch e { panic("{e}") }) == 0
+  machine.close()
+}
+
+// Has up to 3 requests, partly written and perhaps waiting, with buffers on both sides of 512.
+fn with_old_requests(seed: Int) -> Machine {
+  var rng = random.new(seed), machine = Machine.new()
+  for tag in 0..rng.below(4) {
+    var buffers: List<Descriptor> = [readable(512, 4)]
+    for _ in 0..rng.below(4) {
+      buffers.push(writable(u64(rng.between(504, 514)), u32(rng.below(5))))
+    }
+
+    machine.accept(u32(tag), buffers)
+    machine.held.reverse()
+    machine.write("\0".repeat(rng.below(machine.held[0].writer.remaining() + 1)))
+  }
+
+  for tag in 0..machine.ring.taken {
+    if rng.chance(0.5) { machine.put_back(u32(tag)) }
+  }
+
+  machine
+}
+
+test "a later ring is refused exactly when finishing the old requests would change it" (seed: Int) {
+  var machine = with_old_requests(seed), is_refused = false
+  _ = attach_later(edit machine.ring, machine.held, machine.memory, 512) catch _ {
+    is_refused = true
+  }
+
+  while machine.next() is not none {}
+  for edit request in machine.held {
+    reply = "x".repeat(request.writer.remaining())
+    request.writer.write(edit machine.memory, reply) catch e { panic("{e}") }
+  }
+
+  expect is_refused == machine.memory[512..960].has('x')
+  machine.close()
 }
 
 test "a move gives up the ring only if the other host took the guest" {
@@ -118,65 +238,6 @@ test "a guest moves unless a request was lost, and then it stays" (fates: Fates)
   expect held.size == if is_sent { 0 } else { fates.count(fate => fate is :held) }
   reset(edit open, edit held)
   held.drop_empty()
-}
-
-// Attaches a second ring at 512, polls both, and returns how many posts the second took.
-fn Machine.serve_later_ring(edit self) -> Int {
-  var later = attach_later(edit @ring, @held, @memory, 512)
-  poll(edit @ring, edit @memory)
-  poll(edit later, edit @memory)
-  later.taken
-}
-
-test "a ring isn't served while an old request's reply could post on it" {
-  var machine = Machine.new()
-  machine.memory[2000] = 8
-  machine.accept(7, [readable(2000, 4), writable(512, 4)])
-  machine.put_back(7)
-  expect machine.serve_later_ring() fails AimedAtRing {}
-
-  // This is README's way to turn a yes into a no.
-  expect machine.next_tag() == 7
-  machine.complete(7, status: 1)
-  expect (machine.serve_later_ring() catch e { panic("{e}") }) == 0
-  machine.close()
-}
-
-// Has up to 3 requests, partly written and perhaps waiting, with buffers on both sides of 512.
-fn with_old_requests(seed: Int) -> Machine {
-  var rng = random.new(seed), machine = Machine.new()
-  for tag in 0..rng.below(4) {
-    var buffers: List<Descriptor> = [readable(512, 4)]
-    for _ in 0..rng.below(4) {
-      buffers.push(writable(u64(rng.between(504, 514)), u32(rng.below(5))))
-    }
-
-    machine.accept(u32(tag), buffers)
-    machine.held.reverse()
-    machine.write("\0".repeat(rng.below(machine.held[0].writer.remaining() + 1)))
-  }
-
-  for tag in 0..machine.ring.taken {
-    if rng.chance(0.5) { machine.put_back(u32(tag)) }
-  }
-
-  machine
-}
-
-test "a later ring is refused exactly when finishing the old requests would change it" (seed: Int) {
-  var machine = with_old_requests(seed), is_refused = false
-  _ = attach_later(edit machine.ring, machine.held, machine.memory, 512) catch _ {
-    is_refused = true
-  }
-
-  while machine.next() is not none {}
-  for edit request in machine.held {
-    reply = "x".repeat(request.writer.remaining())
-    request.writer.write(edit machine.memory, reply) catch e { panic("{e}") }
-  }
-
-  expect is_refused == machine.memory[512..960].has('x')
-  machine.close()
 }
 
 // Moves a guest with an idle ring between two hosts that have these limits.

@@ -1,7 +1,6 @@
 // Abandons a ring, as a host does when a device's panic may have lost a request.
 
 import ../guest { Guest, writable }
-import ../guestring { Ring }
 import ../layout { Completion }
 import ./helpers/machine { Machine, after_a_panic, after_fates, shape }
 

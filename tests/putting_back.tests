@@ -1,7 +1,7 @@
 // Puts requests back, and gets them again, as a host would.
 
 import ../guest { readable, writable }
-import ../guestring { BadPostCount, Stretch }
+import ../guestring { BadPostCount }
 import ../layout { Completion }
 import ./helpers/machine { Machine, halfway }
 
@@ -76,7 +76,7 @@ test "a request keeps a buffer that was protected while it waited, and a new one
   var machine = Machine.new()
   machine.accept(7, [writable(1000, 4)])
   machine.put_back(7)
-  machine.ring.protect([Stretch { address: 1000, size: 100 }]) catch e { panic("{e}") }
+  machine.protect(1000, 100)
   expect machine.next_tag() == 7
   machine.write("abcd")
   machine.complete(7)

@@ -1,14 +1,14 @@
 // Saves and restores a ring as a host would.
 
 import ../guest { Guest, readable, writable }
-import ../guestring { Limits, Ring, Stretch }
+import ../guestring { Limits, Ring }
 import ../layout { Completion }
 import ./helpers/machine { Machine, halfway, shape }
 import ./helpers/plain_save { PlainCursor, PlainRequest, PlainSave, save_of }
 
 test "a save is laid out as README says, and has no payloads, empty buffers or ring id" {
   var machine = Machine.new()
-  machine.ring.protect([Stretch { address: 512, size: 448 }]) catch e { panic("{e}") }
+  machine.protect(512, 448)
   machine.driver.notify_after(edit machine.memory, 1)
   for tag in 0..3 {
     machine.accept(u32(tag), [readable(0, 0)])
@@ -128,7 +128,7 @@ test "a notification that was given isn't repeated" {
 test "a restored request keeps a buffer that was protected later, and a new one doesn't get it" {
   var first = Machine.new()
   first.accept(7, [writable(1000, 4)])
-  first.ring.protect([Stretch { address: 1000, size: 100 }]) catch e { panic("{e}") }
+  first.protect(1000, 100)
   var machine = first.moved()
   machine.write("abcd")
   machine.complete(7)

@@ -3,7 +3,7 @@
 import sim
 import tasks
 import ../../guest { Guest, readable, writable }
-import ../../guestring { Limits, Request, Ring }
+import ../../guestring { Limits, Request, Ring, Stretch }
 import ../../layout { Completion, Descriptor, Layout, SlotCount }
 
 // It takes 448 bytes.
@@ -133,6 +133,10 @@ pub fn Machine.lose(edit self, tags: [u32]) {
 }
 
 pub fn Machine.collect(edit self) -> Completion? { @driver.collect(@memory) }
+
+pub fn Machine.protect(edit self, address: u64, size: u64) {
+  @ring.protect([Stretch { address, size }]) catch e { panic("{e}") }
+}
 
 pub fn Machine.save(self) -> List<u8> { @ring.save(@held) }
 
