@@ -1,9 +1,23 @@
-// Attaches to rings that the guest has cleared, and to ones that it hasn't.
+// Attaches to rings, which have to be of a good size, in memory and cleared.
 
 import ../guest { Guest, writable }
-import ../guestring { Ring }
+import ../guestring { Limits, Ring }
 import ../layout { Completion }
 import ./helpers/machine { Machine, shape }
+
+test "a ring has to be a power of two in size, and in memory" {
+  memory = List.filled(1000, u8(0))
+  expect Ring.new(memory, 712, 4, Limits { max_slots: 4 }) succeeds
+  expect Ring.new(memory, each(u64(713), 1001, 0xffff_ffff_ffff_ffff), 4) fails :outside_memory
+  expect Ring.new(memory, 0, each(u32(0), 3, 1 << 17)) fails :bad_slot_count
+  expect Ring.new(memory, 0, 8, Limits { max_slots: 4 }) fails :too_many_slots
+}
+
+test "by default a ring may have 1024 slots" {
+  memory = List.filled(1 << 17, u8(0))
+  expect Ring.new(memory, 0, 1024).limits == Limits {}
+  expect Ring.new(memory, 0, 2048) fails :too_many_slots
+}
 
 // The memory of a guest whose ring served 5 posts, and was then closed.
 fn used_memory() -> List<u8> {

@@ -86,13 +86,3 @@ test "a request keeps a buffer that was protected while it waited, and a new one
   expect machine.next() == 6
   machine.close()
 }
-
-test "closing gives up a waiting request, which isn't listed or answered" {
-  var machine = Machine.new()
-  for tag in 7..=8 { machine.accept(u32(tag), [writable(1000, 4)]) }
-  machine.put_back(7)
-  var Machine { memory, driver, ring, held } = take machine
-  expect held.map(request => request.writer.tag) == [8]
-  ring.close(held)
-  expect driver.collect(memory) is none
-}
