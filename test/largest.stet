@@ -5,8 +5,7 @@ import guestring/guest { Guest, indirect, writable }
 import guestring/layout { Completion, Descriptor, Layout }
 
 const slots = 1 << 16
-const shape = Layout { address: 0, slots }
-const limits = Limits { max_slots: slots, max_buffers: 1 << 20, max_bytes: 1 << 40 }
+const widest = Limits { max_slots: slots, max_buffers: 1 << 20, max_bytes: 1 << 40 }
 const table_at = 3 << 20
 const buffers_at = 4 << 20
 
@@ -14,10 +13,11 @@ fn verify(holds: Bool, what: Str) {
   if not holds { panic("not so: {what}") }
 }
 
-fn start() -> (List<u8>, Guest, Ring) {
+// Starts the largest ring that the limits allow.
+fn start(limits: Limits) -> (List<u8>, Guest, Ring) {
   var memory = List.filled(5 << 20, u8(0))
-  driver = Guest.new(edit memory, shape)
-  ring = Ring.new(memory, 0, slots, limits)
+  driver = Guest.new(edit memory, Layout { address: 0, slots: limits.max_slots })
+  ring = Ring.new(memory, 0, u32(limits.max_slots), limits)
   (memory, driver, ring)
 }
 
@@ -32,9 +32,34 @@ fn accept(edit ring: Ring, edit memory: [u8]) -> Request {
   }
 }
 
+// The chain fills both tables with the same buffer.
+fn post_longest(edit driver: Guest, edit memory: [u8], tag: u32, buffer: Descriptor) {
+  table = indirect(edit memory, table_at, List.filled(slots, buffer))
+  driver.post(edit memory, tag, 0, List.filled(slots - 1, buffer) + [table])
+}
+
+// Posts and accepts `descriptor` until every slot is held. A request's tag is its place in `held`.
+fn fill_slots(
+  edit ring: Ring,
+  edit memory: [u8],
+  edit driver: Guest,
+  edit held: List<Request>,
+  descriptor: Descriptor,
+) {
+  for i in held.size..ring.layout.slots {
+    driver.post(edit memory, u32(i), u16(i), [descriptor])
+    held.push(accept(edit ring, edit memory))
+  }
+}
+
+// An indirect table of the most buffers that the default limits allow. Each is one writable byte.
+fn scattered_bytes(edit memory: [u8], first: Size, step: Size) -> Descriptor {
+  indirect(edit memory, 1 << 16, List.filled_by(1024, i => writable(u64(first + step * i), 1)))
+}
+
 // Every slot is in flight at once, and they complete in reverse.
 fn fullest_ring() {
-  var (memory, driver, ring) = start()
+  var (memory, driver, ring) = start(widest)
   for i in 0..slots {
     driver.post(edit memory, u32(i), u16(i), [writable(u64(buffers_at + 4 * i), 4)])
   }
@@ -56,12 +81,10 @@ fn fullest_ring() {
   }
 }
 
-// The chain fills both tables. Its buffers all name the same bytes, so its count passes 32 bits.
+// Its buffers all name the same bytes, so its count passes 32 bits.
 fn longest_chain() {
-  var (memory, driver, ring) = start()
-  buffer = writable(buffers_at, 1 << 16)
-  table = indirect(edit memory, table_at, List.filled(slots, buffer))
-  driver.post(edit memory, 1, 0, List.filled(slots - 1, buffer) + [table])
+  var (memory, driver, ring) = start(widest)
+  post_longest(edit driver, edit memory, 1, writable(buffers_at, 1 << 16))
   var request = accept(edit ring, edit memory)
   total = (2 * slots - 1) << 16
   _ = request.writer.write_in_place(edit memory, total, (_, edit chunk) => {
@@ -77,7 +100,7 @@ fn longest_chain() {
 
 // The loop passes through every descriptor before it closes.
 fn longest_loop() {
-  var (memory, driver, ring) = start()
+  var (memory, driver, ring) = start(widest)
   closing = Descriptor { address: 0, size: 0, flags: layout.more, next: 0xfffe }
   driver.post(edit memory, 1, 0, List.filled(slots, closing))
   match next(edit ring, edit memory) {
@@ -88,20 +111,16 @@ fn longest_loop() {
 
 // Every slot is in flight when the ring is closed.
 fn fullest_close() {
-  var (memory, driver, ring) = start()
+  var (memory, driver, ring) = start(widest)
   var held = List<Request>()
-  for i in 0..slots {
-    driver.post(edit memory, u32(i), u16(i), [writable(buffers_at, 4)])
-    held.push(accept(edit ring, edit memory))
-  }
-
+  fill_slots(edit ring, edit memory, edit driver, edit held, writable(buffers_at, 4))
   ring.close(held)
   verify(driver.collect(memory) is none, "none is answered")
 }
 
 // Each buffer of the longest chain is compared with 1024 stretches, and only its last overlaps one.
 fn longest_protected_chain() {
-  var (memory, driver, ring) = start()
+  var (memory, driver, ring) = start(widest)
   ring.protect(List.filled_by(1024, i => Stretch { address: u64(buffers_at + 8 * i + 4), size: 4 }))
   beside = List.filled_by(slots - 1, i => writable(u64(buffers_at + 8 * i), 4))
   table = indirect(edit memory, table_at, beside + [writable(buffers_at + 8 * 1023, 5)])
@@ -129,16 +148,10 @@ fn moved(take ring: Ring, take held: List<Request>, memory: [u8]) -> (Ring, List
 
 // The most that the default limits allow: 1024 requests of 1024 buffers, in one shared table.
 fn fullest_default_save() {
-  var memory = List.filled(1 << 20, u8(0))
-  var driver = Guest.new(edit memory, Layout { address: 0, slots: 1024 })
-  var ring = Ring.new(memory, 0, 1024), held = List<Request>()
-  buffers = List.filled_by(1024, i => writable(u64((1 << 17) + 2 * i), 1))
-  table = indirect(edit memory, 1 << 16, buffers)
-  for i in 0..1024 {
-    driver.post(edit memory, u32(i), u16(i), [table])
-    held.push(accept(edit ring, edit memory))
-  }
-
+  var (memory, driver, ring) = start(Limits {})
+  var held = List<Request>()
+  table = scattered_bytes(edit memory, first: 1 << 17, step: 2)
+  fill_slots(edit ring, edit memory, edit driver, edit held, table)
   (restored, requests) = moved(ring, held, memory)
   verify(requests.size == 1024, "every request is back")
   verify(requests.all(request => request.writer.remaining() == 1024), "each has its bytes left")
@@ -148,16 +161,11 @@ fn fullest_default_save() {
 // Every slot is in flight, and the first has the longest chain, with a count that passes 32 bits.
 // The ring then protects a million stretches.
 fn largest_save() {
-  var (memory, driver, ring) = start()
+  var (memory, driver, ring) = start(widest)
   buffer = writable(buffers_at, 1 << 16)
-  table = indirect(edit memory, table_at, List.filled(slots, buffer))
-  driver.post(edit memory, 0, 0, List.filled(slots - 1, buffer) + [table])
+  post_longest(edit driver, edit memory, 0, buffer)
   var held: List<Request> = [accept(edit ring, edit memory)]
-  for i in 1..slots {
-    driver.post(edit memory, u32(i), 0, [buffer])
-    held.push(accept(edit ring, edit memory))
-  }
-
+  fill_slots(edit ring, edit memory, edit driver, edit held, buffer)
   written = ((2 * slots - 1) << 16) - 3
   _ = held[0].writer.write_in_place(edit memory, written, (_, edit chunk) => chunk.size) catch e {
     panic("{e}")
@@ -178,16 +186,11 @@ fn largest_save() {
 // Every slot waits at once, and the first has the longest chain. That one is put back a million
 // times, which would take far too long if it were copied. The ring is then moved.
 fn fullest_wait() {
-  var (memory, driver, ring) = start()
+  var (memory, driver, ring) = start(widest)
   buffer = writable(buffers_at, 1)
-  table = indirect(edit memory, table_at, List.filled(slots, buffer))
-  driver.post(edit memory, 0, 0, List.filled(slots - 1, buffer) + [table])
+  post_longest(edit driver, edit memory, 0, buffer)
   var held: List<Request> = [accept(edit ring, edit memory)]
-  for i in 1..slots {
-    driver.post(edit memory, u32(i), 0, [buffer])
-    held.push(accept(edit ring, edit memory))
-  }
-
+  fill_slots(edit ring, edit memory, edit driver, edit held, buffer)
   while held.pop() is some(request) { ring.put_back(request) }
   began = Clock.monotonic()
   for _ in 0..1 << 20 {
@@ -209,13 +212,10 @@ fn fullest_wait() {
 
 // Whoever makes a save chooses its list of stretches. A long one mustn't hang the host later.
 fn longest_restored_list() {
-  var memory = List.filled(4 << 20, u8(0))
-  var driver = Guest.new(edit memory, Layout { address: 0, slots: 1024 })
-  var ring = Ring.new(memory, 0, 1024)
+  var (memory, driver, ring) = start(Limits {})
   ring.protect(List.filled_by(1 << 20, i => Stretch { address: u64((3 << 20) - 2 * i), size: 1 }))
   var (restored, held) = moved(ring, [], memory)
-  buffers = List.filled_by(1024, i => writable(u64((1 << 20) + 2048 * i + 1), 1))
-  table = indirect(edit memory, 1 << 16, buffers)
+  table = scattered_bytes(edit memory, first: (1 << 20) + 1, step: 2048)
   began = Clock.monotonic()
   for i in 0..1024 {
     driver.post(edit memory, u32(i), 0, [table])
@@ -228,16 +228,10 @@ fn longest_restored_list() {
 
 // 1024 requests have 1024 buffers each, which lie between 100,000 stretches. Half of them wait.
 fn fullest_question() {
-  var memory = List.filled(1 << 20, u8(0))
-  var driver = Guest.new(edit memory, Layout { address: 0, slots: 1024 })
-  var ring = Ring.new(memory, 0, 1024), held = List<Request>()
-  buffers = List.filled_by(1024, i => writable(u64((1 << 17) + 194 * i + 1), 1))
-  table = indirect(edit memory, 1 << 16, buffers)
-  for i in 0..1024 {
-    driver.post(edit memory, u32(i), 0, [table])
-    held.push(accept(edit ring, edit memory))
-  }
-
+  var (memory, driver, ring) = start(Limits {})
+  var held = List<Request>()
+  table = scattered_bytes(edit memory, first: (1 << 17) + 1, step: 194)
+  fill_slots(edit ring, edit memory, edit driver, edit held, table)
   for _ in 0..512 { ring.put_back(held.remove(0)) }
   stretches = List.filled_by(100_000, i => Stretch { address: u64((1 << 17) + 2 * i), size: 1 })
   ring.protect(stretches) catch e { panic("{e}") }
