@@ -36,6 +36,22 @@ test "a ring that was served can't be attached to until it's cleared" {
   expect Ring.new(used_memory(), 0, 8) fails :not_cleared
 }
 
+test "a closed ring can be attached to again, until a post has been taken from it" {
+  var Machine { memory, driver, ring, held } = Machine.new()
+  driver.post(edit memory, 7, 0, [writable(2000, 4)])
+  driver.post(edit memory, 7, 1, [writable(2100, 2)])
+  ring.close(held)
+  expect driver.collect(memory) is none
+
+  var machine = Machine.attached(memory, driver)
+  for _ in 0..2 { expect machine.next_tag() == 7 }
+  expect machine.held.map(request => request.writer.remaining()) == [4, 2]
+  Machine { memory: used, ring: second, held: both, .. } = take machine
+  second.close(both)
+  expect driver.collect(used) is none
+  expect Ring.new(used, 0, 8) fails :not_cleared
+}
+
 test "a guest may post before the host attaches, and restoring doesn't look at the counters" {
   var memory = used_memory(), driver = Guest.new(edit memory, shape)
   driver.notify_after(edit memory, 1)

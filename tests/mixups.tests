@@ -1,12 +1,13 @@
 // A request that's given to the wrong ring is the host's own bug. It has to stop there, before the
 // guest is told that a request it never posted is done. So does one that's left out of a close
-// or a save.
+// or a save, and a call that's given too little memory.
 
 import runtime
 import sim
 import tasks
-import ../guest { writable }
+import ../guest { readable, writable }
 import ../guestring { Request, Ring }
+import ../layout { Completion }
 import ./helpers/machine { Fate, Machine, after_a_panic, after_fates }
 
 // Only a broken `require` counts, so a mistake can end with a `panic` of its own, which saves it
@@ -116,9 +117,62 @@ test "a saved ring and a restored one can't complete or give up each other's req
   })
 }
 
+// Two rings that were restored from one save, which had tag 7 in flight.
+fn restored_twice() -> (Machine, Machine) {
+  saved = after_fates([:held])
+  save = saved.save()
+  both = (saved.restored(save), saved.restored(save))
+  saved.close()
+  both
+}
+
+test "of two rings that were restored from one save, only a request's own will take it" {
+  var (own, other) = restored_twice()
+  own.complete(7)
+  expect own.collect() == Completion { tag: 7 }
+  own.close()
+  other.close()
+
+  call = each(Call.all)
+  expect_refusal(() => {
+    (a, b) = restored_twice()
+    b.give(call, take a.held)
+  })
+}
+
 test "rings get ids that differ, from the whole range" {
   memory = List.filled(1000, u8(0))
   var ids = Set<Int>()
   for _ in 0..1000 { ids.add(Ring.new(memory, 0, 4).id) }
   expect ids.size == 1000 and ids.any(id => id >= 1 << 62)
+}
+
+type MemoryUse = read | write | complete | next | take_notification
+
+// Accepts a request in 4096 bytes of memory, and then gives one call only the first `size` of them.
+fn use_first_bytes(size: Size, use: MemoryUse) {
+  var machine = Machine.new()
+  machine.accept(7, [readable(1000, 4), writable(2000, 4)])
+  machine.memory.truncate(size)
+  match use {
+    :read => _ = machine.read(1)
+    :write => machine.write("x")
+    :complete => machine.complete(7)
+    :next => expect machine.next() is none
+    :take_notification => expect not machine.is_notified()
+  }
+
+  machine.close()
+}
+
+test "a cursor needs all of the memory that its request was accepted in" {
+  use = each(MemoryUse.read, :write)
+  use_first_bytes(4096, use)
+  expect_refusal(() => use_first_bytes(4095, use))
+}
+
+test "a ring's own calls need only the memory that holds the ring" {
+  use = each(MemoryUse.complete, :next, :take_notification)
+  use_first_bytes(448, use)
+  expect_refusal(() => use_first_bytes(447, use))
 }

@@ -184,6 +184,23 @@ test "the host's limits count what was already read or written" {
   expect try_restore(save, limits: Limits { max_slots: 8, max_buffers: 4, max_bytes: 15 }) succeeds
 }
 
+test "a request that has another's reader is judged as one chain" {
+  var machine = Machine.new(limits: Limits { max_bytes: 16 })
+  machine.accept(7, [writable(2000, 9)])
+  machine.accept(8, [readable(2100, 9)])
+  machine.held[0].reader = machine.held[1].reader
+  machine.complete(8)
+  machine.put_back(7)
+  save = machine.save()
+  expect try_restore(save, limits: Limits { max_bytes: each(16, 17) }) fails :over_limits
+
+  var restored = machine.restored(save, Limits { max_bytes: 18 })
+  expect restored.next_tag() == 7
+  expect restored.held[0].reader.remaining() == 9 and restored.held[0].writer.remaining() == 9
+  restored.close()
+  machine.close()
+}
+
 test "empty buffers count toward no limit, and needn't be in memory" {
   var machine = Machine.new()
   machine.accept(7, [readable(4096, 0), writable(1000, 4), writable(4000, 0)])

@@ -125,3 +125,43 @@ test "a device that fails before it has written anything completes with a count 
   expect machine.collect() == Completion { tag: 1, written: 0 }
   machine.close()
 }
+
+test "the guest sees what a fill wrote and didn't count, whether it came up short or failed" {
+  var machine = Machine.new()
+  machine.accept(7, [writable(2100, 8)])
+  expect machine.held[0].writer.write_in_place(edit machine.memory, 8, (_, edit chunk) => {
+    chunk.copy_from("okSECRET")
+    2
+  }) succeeds
+
+  machine.complete(7)
+  expect machine.collect() == Completion { tag: 7, written: 2 }
+  expect machine.memory[2100..2108].utf8() == "okSECRET"
+
+  machine.accept(8, [writable(2000, 8)])
+  expect machine.held[0].writer.write_in_place(edit machine.memory, 8, (_, edit chunk) => {
+    chunk[..3].copy_from("abc")
+    fail DiskError {}
+  }) fails DiskError {}
+
+  machine.complete(8)
+  expect machine.collect() == Completion { tag: 8, written: 0 }
+  expect machine.memory[2000..].starts_with("abc")
+  machine.close()
+}
+
+test "a copied reader outlives its request, and doesn't move the next request's" {
+  var machine = Machine.new()
+  machine.memory[1000..1004].copy_from("abcd")
+  machine.accept(7, [readable(1000, 4)])
+  expect machine.held[0].reader.skip(1) succeeds
+  var reader = copy machine.held[0].reader, bytes = [u8(0); 3]
+  machine.complete(7)
+
+  machine.accept(8, [readable(3000, 4)])
+  machine.memory[1000..1004].copy_from("wxyz")
+  expect reader.read(machine.memory, edit bytes) succeeds
+  expect bytes.utf8() == "xyz" and reader.remaining() == 0
+  expect machine.held[0].reader.remaining() == 4
+  machine.close()
+}

@@ -141,8 +141,8 @@ pub fn Machine.protect(edit self, address: u64, size: u64) {
 pub fn Machine.save(self) -> List<u8> { @ring.save(@held) }
 
 // Restores a save beside a copy of this machine's guest.
-pub fn Machine.restored(self, save: [u8]) -> Machine {
-  (ring, held) = Ring.restore(@memory, save) catch e { panic("{e}") }
+pub fn Machine.restored(self, save: [u8], limits: Limits = Limits {}) -> Machine {
+  (ring, held) = Ring.restore(@memory, save, limits) catch e { panic("{e}") }
   Machine { memory: @memory, driver: @driver, ring, held }
 }
 
