@@ -8,7 +8,7 @@ part proofs/chain
 
 import ./layout { Descriptor, Layout, descriptor_size, max_entries }
 import ./stream { Piece, Stream }
-import ./stretch_index { StretchIndex }
+import ./stretch { Stretch, StretchIndex, misses_all }
 
 // Why a chain was rejected. The guest finds the code in its completion.
 pub table Fault    | code: u16 | message: Str {
@@ -24,17 +24,6 @@ pub table Fault    | code: u16 | message: Str {
 
 Fault is Shown {
   fn text(self) -> Text { @message }
-}
-
-// Some of the guest's addresses. It may be empty, or reach past the end of memory.
-pub data Stretch { address: u64, size: u64 }
-
-// Whether it has any of the addresses from `start` up to `end`. Its own end may not fit in 64 bits.
-internal inline fn Stretch.overlaps(self, start: Int, end: Int) -> Bool {
-  require 0 <= start <= end
-
-  first = max(@address, u64(start))
-  first < u64(end) and first - @address < @size
 }
 
 // Replaces `chain` with a copy of the descriptors that start at `head`. If they end in an indirect
@@ -105,7 +94,7 @@ fn leads_back(first: u32, links: [Descriptor]) -> Bool {
   last.next == first or links[..links.size - 1].any(earlier => earlier.next == last.next)
 }
 
-// Returns the stretch that a descriptor names, if all of it is in guest memory.
+// Returns the buffer or table that a descriptor names, if all of it is in guest memory.
 inline fn piece_of(descriptor: Descriptor, memory_size: Size) -> Piece fails Fault {
   if descriptor.size > memory_size or descriptor.address > u64(memory_size - descriptor.size) {
     fail :outside_memory
@@ -235,8 +224,8 @@ pub spec fn are_allowed(
     and buffers.sum(each => each.size) <= max_bytes
 }
 
-// The stretches that the buffers of one direction name, in order, without the empty ones. Nor has
-// it any with an address that no memory reaches, since those aren't allowed.
+// The buffers of one direction, in order, without the empty ones. It also leaves out any with an
+// address that no memory reaches, since those aren't allowed.
 pub spec fn pieces_of(buffers: [Descriptor], is_writable: Bool) -> List<Piece> {
   last = buffers.last() else return []
   earlier = pieces_of(buffers[..buffers.size - 1], is_writable)
@@ -253,14 +242,4 @@ spec fn is_good(buffer: Descriptor, memory_size: Int, ring: Layout, protected: [
     or buffer.address >= ring.address + 128 + 40 * ring.slots
   may_write = misses_ring and misses_all(buffer.address, buffer.size, protected)
   buffer.flags < 4 and end <= memory_size and (buffer.flags < 2 or may_write)
-}
-
-// Whether none of the `size` bytes at `address` is in one of the stretches.
-pub spec fn misses_all(address: Int, size: Int, stretches: [Stretch]) -> Bool {
-  every stretch in stretches {
-    size == 0
-      or stretch.size == 0
-      or address + size <= stretch.address
-      or address >= stretch.address + stretch.size
-  }
 }

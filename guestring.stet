@@ -18,7 +18,7 @@ import ./layout { Completion, Descriptor, Layout, Post, SlotCount }
 import ./reader
 import ./save { Save, SavedRequest }
 import ./stream { SavedStream, Stream }
-import ./stretch_index { StretchIndex }
+import ./stretch { StretchIndex, misses_all }
 import ./writer
 
 pub type Fault = chain.Fault
@@ -26,7 +26,7 @@ pub type Reader = reader.Reader
 pub type Writer = writer.Writer
 pub type TooShort = stream.TooShort
 pub type Piece = stream.Piece
-pub type Stretch = chain.Stretch
+pub type Stretch = stretch.Stretch
 pub type RestoreError = save.RestoreError
 
 // What one guest may ask of the host. `max_buffers` and `max_bytes` are for each chain, and count
@@ -69,7 +69,7 @@ pub unique type Ring {
   where 0 <= announced <= completed <= taken,
     waiting_requests.size <= taken - completed <= layout.slots
   // So the ring's own counters and completions never land in a protected stretch.
-  claim chain.misses_all(@layout.address, 128 + 40 * @layout.slots, @protected)
+  claim misses_all(@layout.address, 128 + 40 * @layout.slots, @protected)
   claim @index.stretches == @protected
 
 pub type SetupError = bad_slot_count | too_many_slots | outside_memory | not_cleared
@@ -151,7 +151,7 @@ pub fn Ring.place(self) -> Stretch {
 // accepted keep their buffers. The stretches may come from the guest, and a failure changes
 // nothing.
 pub fn Ring.protect(edit self, stretches: [Stretch]) fails OverlapsRing {
-  claim succeeds == chain.misses_all(@layout.address, 128 + 40 * @layout.slots, stretches)
+  claim succeeds == misses_all(@layout.address, 128 + 40 * @layout.slots, stretches)
   claim @protected == if succeeds { stretches } else { old @protected }
   claim identical(self, Ring { ..old self, protected: @protected, index: @index })
 
@@ -257,8 +257,7 @@ pub inline fn Ring.next(edit self, edit memory: [u8]) -> Arrival? fails BadPostC
       and request.reader.pieces().all(piece => piece.address + piece.size <= memory.size)
       and request.writer.pieces().all(piece => piece.address + piece.size <= memory.size)
       and request.writer.pieces().all(piece => misses(piece, @layout))
-      and request.writer.pieces()
-        .all(piece => chain.misses_all(piece.address, piece.size, @protected))
+      and request.writer.pieces().all(piece => misses_all(piece.address, piece.size, @protected))
   }
 
   // So a save that holds it will restore.
@@ -537,7 +536,7 @@ spec fn only_ring_changed(before: [u8], after: [u8], ring: Layout) -> Bool {
   }
 }
 
-// Whether two memories are the same, outside two stretches.
+// Whether two memories are the same, outside two ranges of addresses.
 spec fn same_except(before: [u8], after: [u8], a: Int, a_size: Int, b: Int, b_size: Int) -> Bool {
   before.size == after.size and every at in 0..after.size {
     after[at] == before[at] or a <= at < a + a_size or b <= at < b + b_size

@@ -59,7 +59,7 @@ pub const writable: u16 = 2
 // This isn't a buffer but a table of descriptors, and the chain goes on at its first entry.
 pub const indirect: u16 = 4
 
-// A stretch of guest memory, as the guest describes it. Nothing about it has been checked.
+// A buffer or an indirect table, as the guest describes it. Nothing about it has been checked.
 pub data Descriptor { address: u64, size: u32, flags: u16 = 0, next: u16 = 0 }
 
 pub fn Descriptor.has(self, flag: u16) -> Bool { @flags & flag != 0 }

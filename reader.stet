@@ -17,7 +17,7 @@ pub fn Reader.remaining(self) -> Size {
   @stream.remaining()
 }
 
-// The stretches of guest memory that it reads, from first to last.
+// The buffers that it reads, from first to last.
 pub spec fn Reader.pieces(self) -> List<Piece> { @stream.pieces }
 
 // How many of their bytes it has read or skipped.

@@ -4,9 +4,9 @@
 must only panic explicitly
 
 import crc
-import ./chain { Stretch }
 import ./layout { Layout, SlotCount, max_entries }
 import ./stream { Piece, SavedStream }
+import ./stretch { Stretch }
 
 // A save has the second version only if a request is waiting, so older programs can read the rest.
 const first_version: u64 = 1

@@ -4,10 +4,9 @@ must only panic explicitly
 
 part proofs/stream
 
-import ./chain { Stretch, misses_all }
-import ./stretch_index { StretchIndex }
+import ./stretch { Stretch, StretchIndex, misses_all }
 
-// A stretch of guest memory.
+// A buffer in guest memory, or a part of one. stretch.stet says how it differs from a Stretch.
 pub data Piece { address: Size, size: u32 }
 
 // The next byte is `offset` bytes into `pieces[index]`. No piece is empty, and the position moves

@@ -7,10 +7,9 @@ must only panic explicitly
 
 part proofs/writer
 
-import ./chain { Stretch }
 import ./reader { Reader }
 import ./stream { Piece, SavedStream, Stream, TooShort, address_of }
-import ./stretch_index { StretchIndex }
+import ./stretch { Stretch, StretchIndex }
 
 // The guest's tag is kept with the count, so that neither can be swapped for another request's. A
 // Writer can't be copied or dropped, which is why its request is completed or given up exactly
@@ -49,7 +48,7 @@ pub fn Writer.remaining(self) -> Size {
   @stream.remaining()
 }
 
-// The stretches of guest memory that it writes, from first to last.
+// The buffers that it writes, from first to last.
 pub spec fn Writer.pieces(self) -> List<Piece> { @stream.pieces }
 
 // The size of the memory that the buffers were checked against. Each call requires at least this

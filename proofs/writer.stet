@@ -20,7 +20,7 @@ proof fn piece_is_accounted_for(pieces: [Piece], piece: Piece, start: Int, end: 
   }
 }
 
-// The stretch that ends at `end` has the last byte at each of its addresses, and at no others.
+// The piece that ends at `end` has the last byte at each of its addresses, and at no others.
 proof fn piece_is_last(pieces: [Piece], address: Int, size: Int, start: Int, end: Int) {
   require 0 <= size, start <= end - size
   require every n in end - size..end { address_of(pieces, n) == address + n - (end - size) }

@@ -1,9 +1,32 @@
-// Says whether a buffer overlaps any of a ring's protected stretches, by a binary search. A save
-// may list millions of them, so comparing each with every buffer would let it hang the host.
+// The stretches of addresses that a ring protects, and whether a buffer overlaps one.
+//
+// Three types name a range of the guest's addresses:
+// - A `Stretch` is one to protect, just as the host gave it. Nothing bounds its numbers.
+// - A `Span` is a stretch as the index keeps it, cut down so that its end is a number that fits.
+// - A `Piece`, in stream.stet, is a buffer or a part of one, for a cursor to read or write.
 
 must only panic explicitly
 
-import ./chain { Stretch, misses_all }
+// Some of the guest's addresses. It may be empty, or reach past the end of memory.
+pub data Stretch { address: u64, size: u64 }
+
+// Whether it has any of the addresses from `start` up to `end`. Its own end may not fit in 64 bits.
+internal inline fn Stretch.overlaps(self, start: Int, end: Int) -> Bool {
+  require 0 <= start <= end
+
+  first = max(@address, u64(start))
+  first < u64(end) and first - @address < @size
+}
+
+// Whether none of the `size` bytes at `address` is in one of the stretches.
+pub spec fn misses_all(address: Int, size: Int, stretches: [Stretch]) -> Bool {
+  every stretch in stretches {
+    size == 0
+      or stretch.size == 0
+      or address + size <= stretch.address
+      or address >= stretch.address + stretch.size
+  }
+}
 
 // No memory reaches past this address.
 const top = 1 << 56
@@ -11,6 +34,9 @@ const top = 1 << 56
 // The addresses of a stretch that some memory could have.
 data Span { start: Size, end: Size }
 
+// Says whether a buffer overlaps any of a ring's protected stretches, by a binary search. A save
+// may list millions of them, so comparing each with every buffer would let it hang the host.
+//
 // Empty stretches are left out, as are those inside an earlier one, so the spans' ends are in order
 // as well as their starts.
 pub type StretchIndex { pub readonly stretches: ProofOnly<List<Stretch>>, spans: List<Span> }
