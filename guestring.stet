@@ -38,8 +38,10 @@ pub data Limits { max_slots: Size = 1024, max_buffers: Size = 1024, max_bytes: S
 // `Ring.put_back`, `Ring.close` or `Ring.abandon` uses it up. A panic can still lose it.
 pub unique type Request { pub reader: Reader, pub writer: Writer }
 
-// A request that was put back. It has no Writer, or no host could ever drop a Ring.
-type WaitingRequest { tag: u32, readable: Stream, writable: Stream }
+// A request without its ring's id, or the duty to finish it. A waiting request is kept like this,
+// or no host could ever drop a Ring. Restoring makes every request from one, and claims describe
+// both kinds through it.
+type BareRequest { tag: u32, readable: Stream, writable: Stream }
 
 // A rejected chain has already been answered, so it's only reported for the host's log.
 pub type Arrival = accepted(Request) | rejected(Fault)
@@ -60,7 +62,7 @@ pub unique type Ring {
   index: StretchIndex = StretchIndex.empty(),
 
   // In the order in which they were put back. Each has been taken, and still has its slot.
-  waiting_requests: List<WaitingRequest> = [],
+  waiting_requests: List<BareRequest> = [],
 
   // These only keep their room, so that a ring that has warmed up doesn't allocate.
   copied: List<Descriptor> = [],
@@ -171,11 +173,11 @@ pub fn Ring.can_write_protected(self, requests: [Request]) -> Bool {
   claim terminates
   claim result
     == not (requests.size >= @in_flight()
-      and requests.all(request => request.writer.rest_misses(@protected))
+      and requests.all(request => request.bare().rest_misses(@protected))
       and @waiting_requests.all(request => request.rest_misses(@protected)))
 
   requests.size < @in_flight()
-    or requests.any(request => request.writer.rest_overlaps(@index))
+    or requests.any(request => request.writer.stream.rest_overlaps(@index))
     or @waiting_requests.any(request => request.writable.rest_overlaps(@index))
 }
 
@@ -200,7 +202,7 @@ pub inline fn Ring.next(edit self, edit memory: [u8]) -> Arrival? fails BadPostC
   claim if was_waiting.last() is some(last) {
     succeeds
       and result is some(:accepted(request))
-      and last.stands_for(request)
+      and identical(request.bare(), last)
       and request.writer.ring_id == @id
       and memory == old memory
       and identical(self, Ring { ..old self, waiting_requests: @waiting_requests })
@@ -264,7 +266,7 @@ pub inline fn Ring.next(edit self, edit memory: [u8]) -> Arrival? fails BadPostC
   claim if (old self).waiting_are_safe(memory.size)
       and succeeds
       and result is some(:accepted(request)) {
-    request.is_safe_on(self, memory.size)
+    @can_serve(request, memory.size)
   }
 
   if @waiting_requests.pop() is some(waiting) { return :accepted(waiting.into_request(@id)) }
@@ -315,19 +317,19 @@ pub fn Ring.put_back(edit self, take request: Request) {
   claim identical(self, Ring { ..old self, waiting_requests: @waiting_requests })
   claim @waiting() == (old self).waiting() + 1 and @in_flight() == (old self).in_flight() - 1
   claim identical(@waiting_requests[..@waiting() - 1], old @waiting_requests)
-  claim @waiting_requests[@waiting() - 1].stands_for(old request)
+  claim identical(@waiting_requests[@waiting() - 1], (old request).bare())
   claim every size: Size {
-    if (old self).waiting_are_safe(size) and (old request).is_safe_on(old self, size) {
+    if (old self).waiting_are_safe(size) and (old self).can_serve(old request, size) {
       @waiting_are_safe(size)
     }
   }
 
   Request { reader, writer } = take request
   tag = writer.tag
-  @waiting_requests.push(WaitingRequest { tag, readable: reader.stream, writable: writer.finish() })
+  @waiting_requests.push(BareRequest { tag, readable: reader.stream, writable: writer.finish() })
 }
 
-fn WaitingRequest.into_request(take self, ring_id: Int) -> Request {
+fn BareRequest.into_request(take self, ring_id: Int) -> Request {
   Request { reader: Reader.new(@readable), writer: Writer.new(@writable, @tag, ring_id) }
 }
 
@@ -390,17 +392,16 @@ pub fn Ring.save(self, requests: [Request]) -> List<u8> {
     completed: @completed,
     announced: @announced,
     protected: @protected,
-    requests: requests.map(request => request.saved()),
-    waiting: @waiting_requests.map(request => request.saved()),
+    requests: requests.map(
+      held => to_saved(held.writer.tag, held.reader.stream, held.writer.stream)
+    ),
+    waiting: @waiting_requests.map(bare => to_saved(bare.tag, bare.readable, bare.writable)),
   }.encode()
 }
 
-fn Request.saved(self) -> SavedRequest {
-  SavedRequest { tag: @writer.tag, reader: @reader.stream.saved(), writer: @writer.saved() }
-}
-
-fn WaitingRequest.saved(self) -> SavedRequest {
-  SavedRequest { tag: @tag, reader: @readable.saved(), writer: @writable.saved() }
+// This borrows a request's parts, since making a BareRequest of them would copy its buffers twice.
+fn to_saved(tag: u32, readable: Stream, writable: Stream) -> SavedRequest {
+  SavedRequest { tag, reader: readable.saved(), writer: writable.saved() }
 }
 
 // Makes a new ring from a save, with its requests in flight in the order in which they were listed.
@@ -419,7 +420,7 @@ pub fn Ring.restore(memory: [u8], bytes: [u8], limits: Limits = Limits {}) -> (R
       and ring.taken <= 1 << 62
       and ring.in_flight() == requests.size
       and ring.waiting_are_safe(memory.size)
-      and every request in requests { request.is_safe_on(ring, memory.size) }
+      and every request in requests { ring.can_serve(request, memory.size) }
   }
 
   // It gives just what the save holds, and refuses no save that a ring could give and that fits.
@@ -450,15 +451,15 @@ pub fn Ring.restore(memory: [u8], bytes: [u8], limits: Limits = Limits {}) -> (R
     taken: saved.completed + saved.unanswered(),
     completed: saved.completed,
     announced: saved.announced,
-    waiting_requests: saved.waiting.map(request => WaitingRequest.restore(request, memory.size)),
+    waiting_requests: saved.waiting.map(request => BareRequest.restore(request, memory.size)),
   }
 
   var requests = List<Request>()
   for at, request in saved.requests {
-    invariant requests.map(each => each.state()) == listed[..at]
-    invariant every each in requests { each.is_safe_on(ring, memory.size) }
+    invariant requests.map(each => each.bare().state()) == listed[..at]
+    invariant every each in requests { ring.can_serve(each, memory.size) }
 
-    requests.push(WaitingRequest.restore(request, memory.size).into_request(ring.id))
+    requests.push(BareRequest.restore(request, memory.size).into_request(ring.id))
   }
 
   (ring, requests)
@@ -474,12 +475,12 @@ fn Limits.allows_request(self, saved: SavedRequest) -> Bool {
   saved.buffer_count() <= @max_buffers and saved.byte_count() <= @max_bytes
 }
 
-fn WaitingRequest.restore(saved: SavedRequest, memory_size: Size) -> WaitingRequest {
+fn BareRequest.restore(saved: SavedRequest, memory_size: Size) -> BareRequest {
   proved require saved.reader.is_possible(), saved.reader.lies_in(memory_size)
   proved require saved.writer.is_possible(), saved.writer.lies_in(memory_size)
   proved require saved.byte_count() <= 1 << 56
 
-  WaitingRequest {
+  BareRequest {
     tag: saved.tag,
     readable: Stream.restore(saved.reader, memory_size),
     writable: Stream.restore(saved.writer, memory_size),
@@ -555,12 +556,24 @@ spec fn misses(piece: Piece, ring: Layout) -> Bool {
     or piece.address >= ring.address + 128 + 40 * ring.slots
 }
 
-// Whether it's the ring's own, is within its limits, stays in memory, and can't write the ring.
-internal spec fn Request.is_safe_on(self, ring: Ring, memory_size: Int) -> Bool {
-  @writer.ring_id == ring.id
-    and @reader.memory_size() <= memory_size
-    and @writer.memory_size() <= memory_size
-    and is_safe_chain(@reader.pieces(), @writer.pieces(), ring.layout, ring.limits, memory_size)
+spec fn Request.bare(self) -> BareRequest {
+  BareRequest { tag: @writer.tag, readable: @reader.stream, writable: @writer.stream }
+}
+
+// Whether it's within the ring's limits, stays in memory, and can't write the ring.
+spec fn BareRequest.is_safe_on(self, ring: Layout, limits: Limits, memory_size: Int) -> Bool {
+  pieces = @readable.pieces + @writable.pieces
+  @readable.memory_size <= memory_size
+    and @writable.memory_size <= memory_size
+    and pieces.size <= min(limits.max_buffers, ring.slots + 65535)
+    and pieces.sum(piece => piece.size) <= limits.max_bytes
+    and pieces.all(piece => piece.address + piece.size <= memory_size)
+    and @writable.pieces.all(piece => misses(piece, ring))
+}
+
+// Whether a request in flight is the ring's own, and is safe on it.
+internal spec fn Ring.can_serve(self, request: Request, memory_size: Int) -> Bool {
+  request.writer.ring_id == @id and request.bare().is_safe_on(@layout, @limits, memory_size)
 }
 
 // Whether each waiting request will be safe when it comes back.
@@ -568,42 +581,15 @@ internal spec fn Ring.waiting_are_safe(self, memory_size: Int) -> Bool {
   every request in @waiting_requests { request.is_safe_on(@layout, @limits, memory_size) }
 }
 
-spec fn WaitingRequest.is_safe_on(self, ring: Layout, limits: Limits, memory_size: Int) -> Bool {
-  @readable.memory_size <= memory_size
-    and @writable.memory_size <= memory_size
-    and is_safe_chain(@readable.pieces, @writable.pieces, ring, limits, memory_size)
-}
-
-spec fn is_safe_chain(
-  readable: [Piece],
-  writable: [Piece],
-  ring: Layout,
-  limits: Limits,
-  memory_size: Int,
-) -> Bool {
-  pieces = readable + writable
-  pieces.size <= min(limits.max_buffers, ring.slots + 65535)
-    and pieces.sum(piece => piece.size) <= limits.max_bytes
-    and pieces.all(piece => piece.address + piece.size <= memory_size)
-    and writable.all(piece => misses(piece, ring))
-}
-
-spec fn WaitingRequest.rest_misses(self, stretches: [Stretch]) -> Bool {
+spec fn BareRequest.rest_misses(self, stretches: [Stretch]) -> Bool {
   stream.bytes_miss(@writable.pieces, @writable.position, @writable.size, stretches)
-}
-
-// Whether it has the request's tag, buffers and cursors.
-spec fn WaitingRequest.stands_for(self, request: Request) -> Bool {
-  @state() == request.state()
-    and @readable.memory_size == request.reader.memory_size()
-    and @writable.memory_size == request.writer.memory_size()
 }
 
 // A ring whose requests are safe gives a save that no check of `restore` refuses.
 internal proof fn own_save_is_good(ring: Ring, requests: [Request], memory_size: Size) {
   require ring.layout.end() <= memory_size, ring.layout.slots <= ring.limits.max_slots
   require requests.size == ring.in_flight(), ring.taken <= 1 << 62
-  require every request in requests { request.is_safe_on(ring, memory_size) }
+  require every request in requests { ring.can_serve(request, memory_size) }
   require ring.waiting_are_safe(memory_size)
 
   spec state = ring.state(requests)
@@ -612,27 +598,19 @@ internal proof fn own_save_is_good(ring: Ring, requests: [Request], memory_size:
   claim state.lies_in(memory_size)
 }
 
-// All that a save has to keep.
+// All that a save has to keep. `Ring.save` is proved against this, so the two mustn't share code.
 internal spec fn Ring.state(self, requests: [Request]) -> Save {
   Save {
     layout: @layout,
     completed: @completed,
     announced: @announced,
     protected: @protected,
-    requests: requests.map(request => request.state()),
+    requests: requests.map(request => request.bare().state()),
     waiting: @waiting_requests.map(request => request.state()),
   }
 }
 
-spec fn Request.state(self) -> SavedRequest {
-  SavedRequest {
-    tag: @writer.tag,
-    reader: SavedStream { pieces: @reader.pieces(), position: @reader.passed() },
-    writer: SavedStream { pieces: @writer.pieces(), position: @writer.written() },
-  }
-}
-
-spec fn WaitingRequest.state(self) -> SavedRequest {
+spec fn BareRequest.state(self) -> SavedRequest {
   SavedRequest {
     tag: @tag,
     reader: SavedStream { pieces: @readable.pieces, position: @readable.position },

@@ -154,7 +154,7 @@ pub fn save_and_restore(ring: Ring, requests: [Request], memory: [u8]) -> (Ring,
     fails RestoreError {
   require ring.layout.end() <= memory.size, ring.layout.slots <= ring.limits.max_slots
   require requests.size == ring.in_flight(), ring.taken <= 1 << 62
-  proved require every request in requests { request.is_safe_on(ring, memory.size) }
+  proved require every request in requests { ring.can_serve(request, memory.size) }
   proved require ring.waiting_are_safe(memory.size)
   claim never panics
   claim succeeds

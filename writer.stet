@@ -8,14 +8,13 @@ must only panic explicitly
 part proofs/writer
 
 import ./reader { Reader }
-import ./stream { Piece, SavedStream, Stream, TooShort, address_of }
-import ./stretch { Stretch, StretchIndex }
+import ./stream { Piece, Stream, TooShort, address_of }
 
 // The guest's tag is kept with the count, so that neither can be swapped for another request's. A
 // Writer can't be copied or dropped, which is why its request is completed or given up exactly
 // once.
 pub unique type Writer {
-  stream: Stream,
+  internal readonly stream: Stream,
   pub readonly tag: u32,
   pub readonly ring_id: Int,
 } must finish
@@ -34,12 +33,6 @@ internal fn Writer.finish(take self) -> Stream {
   stream
 }
 
-internal fn Writer.saved(self) -> SavedStream { @stream.saved() }
-
-internal fn Writer.rest_overlaps(self, protected: StretchIndex) -> Bool {
-  @stream.rest_overlaps(protected)
-}
-
 pub fn Writer.written(self) -> Size { @stream.position }
 
 pub fn Writer.remaining(self) -> Size {
@@ -54,11 +47,6 @@ pub spec fn Writer.pieces(self) -> List<Piece> { @stream.pieces }
 // The size of the memory that the buffers were checked against. Each call requires at least this
 // much.
 pub fn Writer.memory_size(self) -> Size { @stream.memory_size }
-
-// Whether none of the bytes that it has left is in one of the stretches.
-internal spec fn Writer.rest_misses(self, stretches: [Stretch]) -> Bool {
-  stream.bytes_miss(@pieces(), @written(), @written() + @remaining(), stretches)
-}
 
 // Whether each byte that differs between two memories is one that was written since `start`.
 internal spec fn Writer.accounts_for(self, before: [u8], after: [u8], start: Int) -> Bool {
