@@ -159,6 +159,8 @@ fn attach_later(edit a: Ring, held: [Request], memory: [u8], b_address: u64) -> 
   var b = Ring.new(memory, b_address, 8, a.limits)
   a.protect([b.place()])
   b.protect([a.place()])
+
+  // allow(slow-guard): asking goes through `held` anyway.
   if a.can_write_protected(held) { fail AimedAtRing {} }
   b
 }
@@ -175,6 +177,8 @@ When the guest resets a device, reboots or is gone, **close or abandon each of t
 // First stop the device's tasks, and put in `held` each request in flight that you can get back.
 fn reset(edit ring: Ring?, edit held: List<Request>) {
   closing = ring.take() else return
+
+  // allow(slow-guard): abandoning goes through `held` anyway.
   missing = closing.abandon(replace(edit held, []))
   if missing > 0 { Log.line("requests missing at a reset: {missing}") }
 }
@@ -206,6 +210,8 @@ data RequestsMissing { count: Int }
 fn snapshot(ring: Ring, held: [Request], memory: [u8]) -> Snapshot {
   missing = ring.in_flight() - held.size
   if missing > 0 { fail RequestsMissing { count: missing } }
+
+  // allow(slow-guard): saving goes through `held` anyway.
   Snapshot { memory: copy memory, save: ring.save(held) }
 }
 

@@ -168,7 +168,7 @@ pub fn Ring.protect(edit self, stretches: [Stretch]) fails OverlapsRing {
 // Whether any of its requests, in flight or waiting, has a byte left to write that it now protects.
 // Those in flight may be listed in any order. One that's missing might, so then the answer is yes.
 pub fn Ring.can_write_protected(self, requests: [Request]) -> Bool {
-  require requests.all(request => request.writer.ring_id == @id)
+  require @owns_all(requests)
   claim never panics
   claim terminates
   claim result
@@ -186,6 +186,10 @@ pub fn Ring.in_flight(self) -> Size { @taken - @completed - @waiting() }
 
 // How many requests have been put back, and haven't come back yet.
 pub fn Ring.waiting(self) -> Size { @waiting_requests.size }
+
+fn Ring.owns(self, request: Request) -> Bool { request.writer.ring_id == @id }
+
+fn Ring.owns_all(self, requests: [Request]) -> Bool { requests.all(request => @owns(request)) }
 
 // Returns the waiting request that was put back last. If there's none, it takes the oldest post, or
 // returns none if there isn't one. A failure changes nothing.
@@ -294,7 +298,7 @@ pub inline fn Ring.next(edit self, edit memory: [u8]) -> Arrival? fails BadPostC
 // `status` is passed on as it is, for the device and its driver to give a meaning to.
 pub fn Ring.complete(edit self, edit memory: [u8], take request: Request, status: u16 = 0) {
   require @layout.end() <= memory.size
-  require request.writer.ring_id == @id, @in_flight() > 0
+  require @owns(request), @in_flight() > 0
   claim @keeps_setup(old self) and @announced == old @announced and @taken == old @taken
   claim identical(@waiting_requests, old @waiting_requests)
   claim only_ring_changed(old memory, memory, @layout)
@@ -313,7 +317,7 @@ pub fn Ring.complete(edit self, edit memory: [u8], take request: Request, status
 // Keeps a request from this ring, as it is, for `next` to return before any post. It isn't given
 // the guest's memory, so the guest can't tell.
 pub fn Ring.put_back(edit self, take request: Request) {
-  require request.writer.ring_id == @id, @in_flight() > 0
+  require @owns(request), @in_flight() > 0
   claim identical(self, Ring { ..old self, waiting_requests: @waiting_requests })
   claim @waiting() == (old self).waiting() + 1 and @in_flight() == (old self).in_flight() - 1
   claim identical(@waiting_requests[..@waiting() - 1], old @waiting_requests)
@@ -360,7 +364,7 @@ pub fn Ring.take_notification(edit self, memory: [u8]) -> Bool {
 // allow(slow-guard): giving the requests up goes through the same list.
 pub fn Ring.close(take self, take requests: List<Request>) {
   // Requests can't be copied, so this many of its own are all of them.
-  require requests.size == @in_flight(), requests.all(request => request.writer.ring_id == @id)
+  require requests.size == @in_flight(), @owns_all(requests)
 
   _ = @abandon(requests)
 }
@@ -368,7 +372,7 @@ pub fn Ring.close(take self, take requests: List<Request>) {
 // Closes a ring with whichever of its requests in flight the host still has, and returns how many
 // were missing. A missing one that's still alive can go on writing its buffers.
 pub fn Ring.abandon(take self, take requests: List<Request>) -> Size {
-  require requests.size <= @in_flight(), requests.all(request => request.writer.ring_id == @id)
+  require requests.size <= @in_flight(), @owns_all(requests)
   claim never panics
   claim result + old requests.size == (old self).in_flight()
 
@@ -384,7 +388,7 @@ pub fn Ring.abandon(take self, take requests: List<Request>) -> Size {
 // Returns the ring, its waiting requests and all of those in flight as bytes, which README.md lays
 // out. Those in flight may be listed in any order, and go on working, as the ring does.
 pub fn Ring.save(self, requests: [Request]) -> List<u8> {
-  require requests.size == @in_flight(), requests.all(request => request.writer.ring_id == @id)
+  require requests.size == @in_flight(), @owns_all(requests)
   claim save.is_save_of(result, @state(requests))
 
   Save {
