@@ -13,6 +13,8 @@ pub module
 
 must only panic explicitly
 
+part ring/attaching, ring/protecting, ring/closing, ring/saving, proofs/guestring
+
 import ./chain
 import ./layout { Completion, Descriptor, Layout, Post, SlotCount }
 import ./reader
@@ -74,19 +76,6 @@ pub unique type Ring {
   claim misses_all(@layout.address, 128 + 40 * @layout.slots, @protected)
   claim @index.stretches == @protected
 
-pub type SetupError = bad_slot_count | too_many_slots | outside_memory | not_cleared
-
-SetupError is Shown {
-  fn text(self) -> Text {
-    match self {
-      :bad_slot_count => "a ring's slots must be a power of two, up to 65536"
-      :too_many_slots => "the ring has more slots than Limits.max_slots"
-      :outside_memory => "the ring reaches outside guest memory"
-      :not_cleared => "the guest hasn't cleared the host's counters in the ring"
-    }
-  }
-}
-
 // The guest's count of posts went backward, or it has more posts unanswered than the ring has
 // slots.
 pub data BadPostCount { posted: u32 }
@@ -95,90 +84,6 @@ BadPostCount is Shown {
   fn text(self) -> Text {
     "the guest's count of posts, {@posted}, doesn't fit its ring"
   }
-}
-
-// A ring can't protect a stretch that it has to write itself.
-pub data OverlapsRing { stretch: Stretch }
-
-OverlapsRing is Shown {
-  fn text(self) -> Text {
-    "the {@stretch.size} bytes at {@stretch.address} can't be protected, since they overlap the ring"
-  }
-}
-
-// Attaches to a ring that the guest has cleared. `address` and `slots` may come from the guest.
-// Only the host's two counters have to be 0, since the guest may have posted already.
-pub fn Ring.new(memory: [u8], address: u64, slots: u32, limits: Limits = Limits {}) -> Ring
-    fails SetupError uses Random {
-  claim succeeds
-    == (1 <= slots <= min(65536, limits.max_slots)
-      and slots.is_power_of_two()
-      and address + 128 + 40 * slots <= memory.size
-      and memory.load_le64(Int(address) + 64) == 0)
-  claim if succeeds {
-    result.layout.address == address
-      and result.layout.slots == slots
-      and result.limits == limits
-      and result.protected.is_empty()
-      and result.taken == 0
-      and result.waiting() == 0
-  }
-
-  // It starts from the counts that the guest can see, so it repeats no post and no completion.
-  claim if succeeds {
-    memory.load_le32(result.layout.address + 64) == result.taken
-      and memory.load_le32(result.layout.address + 68) == result.completed
-  }
-
-  slot_count = SlotCount.of(slots) else fail :bad_slot_count
-  if slot_count > limits.max_slots { fail :too_many_slots }
-  if address > u64(memory.size) { fail :outside_memory }
-  layout = Layout { address: Int(address), slots: slot_count }
-  if layout.end() > memory.size { fail :outside_memory }
-  if memory.load_le32(layout.taken_at()) != 0 or memory.load_le32(layout.completed_at()) != 0 {
-    fail :not_cleared
-  }
-
-  Ring { id: new_id(), layout, limits }
-}
-
-// The stretch that the ring takes up, for the guest's other rings to protect.
-pub fn Ring.place(self) -> Stretch {
-  claim result.address == @layout.address and result.size == 128 + 40 * @layout.slots
-
-  Stretch { address: u64(@layout.address), size: u64(@layout.end() - @layout.address) }
-}
-
-// Replaces the list of stretches that no writable buffer may overlap. Requests that were already
-// accepted keep their buffers. The stretches may come from the guest, and a failure changes
-// nothing.
-pub fn Ring.protect(edit self, stretches: [Stretch]) fails OverlapsRing {
-  claim succeeds == misses_all(@layout.address, 128 + 40 * @layout.slots, stretches)
-  claim @protected == if succeeds { stretches } else { old @protected }
-  claim identical(self, Ring { ..old self, protected: @protected, index: @index })
-
-  for stretch in stretches {
-    if stretch.overlaps(@layout.address, @layout.end()) { fail OverlapsRing { stretch } }
-  }
-
-  @protected = stretches
-  @index = StretchIndex.new(stretches)
-}
-
-// Whether any of its requests, in flight or waiting, has a byte left to write that it now protects.
-// Those in flight may be listed in any order. One that's missing might, so then the answer is yes.
-pub fn Ring.can_write_protected(self, requests: [Request]) -> Bool {
-  require @owns_all(requests)
-  claim never panics
-  claim terminates
-  claim result
-    == not (requests.size >= @in_flight()
-      and requests.all(request => request.bare().rest_misses(@protected))
-      and @waiting_requests.all(request => request.rest_misses(@protected)))
-
-  requests.size < @in_flight()
-    or requests.any(request => request.writer.stream.rest_overlaps(@index))
-    or @waiting_requests.any(request => request.writable.rest_overlaps(@index))
 }
 
 // How many requests have been accepted, and are neither completed nor waiting.
@@ -359,138 +264,6 @@ pub fn Ring.take_notification(edit self, memory: [u8]) -> Bool {
   is_due
 }
 
-// Gives up a ring, its waiting requests, and all of those in flight, which may be listed in any
-// order. It isn't given the guest's memory, so it can't answer any of them.
-// allow(slow-guard): giving the requests up goes through the same list.
-pub fn Ring.close(take self, take requests: List<Request>) {
-  // Requests can't be copied, so this many of its own are all of them.
-  require requests.size == @in_flight(), @owns_all(requests)
-
-  _ = @abandon(requests)
-}
-
-// Closes a ring with whichever of its requests in flight the host still has, and returns how many
-// were missing. A missing one that's still alive can go on writing its buffers.
-pub fn Ring.abandon(take self, take requests: List<Request>) -> Size {
-  require requests.size <= @in_flight(), @owns_all(requests)
-  claim never panics
-  claim result + old requests.size == (old self).in_flight()
-
-  missing = @in_flight() - requests.size
-  for request in take requests {
-    Request { writer, .. } = take request
-    _ = writer.finish()
-  }
-
-  missing
-}
-
-// Returns the ring, its waiting requests and all of those in flight as bytes, which README.md lays
-// out. Those in flight may be listed in any order, and go on working, as the ring does.
-pub fn Ring.save(self, requests: [Request]) -> List<u8> {
-  require requests.size == @in_flight(), @owns_all(requests)
-  claim save.is_save_of(result, @state(requests))
-
-  Save {
-    layout: @layout,
-    completed: @completed,
-    announced: @announced,
-    protected: @protected,
-    requests: requests.map(
-      held => to_saved(held.writer.tag, held.reader.stream, held.writer.stream)
-    ),
-    waiting: @waiting_requests.map(bare => to_saved(bare.tag, bare.readable, bare.writable)),
-  }.encode()
-}
-
-// This borrows a request's parts, since making a BareRequest of them would copy its buffers twice.
-fn to_saved(tag: u32, readable: Stream, writable: Stream) -> SavedRequest {
-  SavedRequest { tag, reader: readable.saved(), writer: writable.saved() }
-}
-
-// Makes a new ring from a save, with its requests in flight in the order in which they were listed.
-// Those that were waiting still are. The save isn't trusted. `memory` has to be the guest's from
-// the same moment, but only its size is read.
-pub fn Ring.restore(memory: [u8], bytes: [u8], limits: Limits = Limits {}) -> (Ring, List<Request>)
-    fails RestoreError uses Random {
-  claim never panics
-
-  // Whatever the save holds, the ring has what its other calls require, and room for its counts.
-  claim if succeeds {
-    (ring, requests) = result
-    ring.layout.end() <= memory.size
-      and ring.layout.slots <= limits.max_slots
-      and ring.limits == limits
-      and ring.taken <= 1 << 62
-      and ring.in_flight() == requests.size
-      and ring.waiting_are_safe(memory.size)
-      and every request in requests { ring.can_serve(request, memory.size) }
-  }
-
-  // It gives just what the save holds, and refuses no save that a ring could give and that fits.
-  claim if succeeds { save.is_save_of(bytes, result.0.state(result.1)) }
-  claim if not save.has_checksum(bytes) { fails :damaged }
-  claim every state: Save {
-    if save.is_save_of(bytes, state) and state.is_possible() {
-      if not limits.allows(state) {
-        fails :over_limits
-      } else if not state.lies_in(memory.size) {
-        fails :outside_memory
-      } else {
-        succeeds and result.0.state(result.1) == state
-      }
-    }
-  }
-
-  saved = Save.decode(bytes)
-  spec listed = saved.requests
-  if not limits.allows(saved) { fail :over_limits }
-  if not saved.lies_in(memory.size) { fail :outside_memory }
-  ring = Ring {
-    id: new_id(),
-    layout: saved.layout,
-    limits,
-    protected: saved.protected,
-    index: StretchIndex.new(saved.protected),
-    taken: saved.completed + saved.unanswered(),
-    completed: saved.completed,
-    announced: saved.announced,
-    waiting_requests: saved.waiting.map(request => BareRequest.restore(request, memory.size)),
-  }
-
-  var requests = List<Request>()
-  for at, request in saved.requests {
-    invariant requests.map(each => each.bare().state()) == listed[..at]
-    invariant every each in requests { ring.can_serve(each, memory.size) }
-
-    requests.push(BareRequest.restore(request, memory.size).into_request(ring.id))
-  }
-
-  (ring, requests)
-}
-
-fn Limits.allows(self, saved: Save) -> Bool {
-  saved.layout.slots <= @max_slots
-    and saved.requests.all(request => @allows_request(request))
-    and saved.waiting.all(request => @allows_request(request))
-}
-
-fn Limits.allows_request(self, saved: SavedRequest) -> Bool {
-  saved.buffer_count() <= @max_buffers and saved.byte_count() <= @max_bytes
-}
-
-fn BareRequest.restore(saved: SavedRequest, memory_size: Size) -> BareRequest {
-  proved require saved.reader.is_possible(), saved.reader.lies_in(memory_size)
-  proved require saved.writer.is_possible(), saved.writer.lies_in(memory_size)
-  proved require saved.byte_count() <= 1 << 56
-
-  BareRequest {
-    tag: saved.tag,
-    readable: Stream.restore(saved.reader, memory_size),
-    writable: Stream.restore(saved.writer, memory_size),
-  }
-}
-
 fn new_id() -> Int uses Random { Random.below(Int.max_value()) }
 
 inline fn Ring.new_stream(edit self, memory_size: Size) -> Stream {
@@ -583,43 +356,6 @@ internal spec fn Ring.can_serve(self, request: Request, memory_size: Int) -> Boo
 // Whether each waiting request will be safe when it comes back.
 internal spec fn Ring.waiting_are_safe(self, memory_size: Int) -> Bool {
   every request in @waiting_requests { request.is_safe_on(@layout, @limits, memory_size) }
-}
-
-spec fn BareRequest.rest_misses(self, stretches: [Stretch]) -> Bool {
-  stream.bytes_miss(@writable.pieces, @writable.position, @writable.size, stretches)
-}
-
-// A ring whose requests are safe gives a save that no check of `restore` refuses.
-internal proof fn own_save_is_good(ring: Ring, requests: [Request], memory_size: Size) {
-  require ring.layout.end() <= memory_size, ring.layout.slots <= ring.limits.max_slots
-  require requests.size == ring.in_flight(), ring.taken <= 1 << 62
-  require every request in requests { ring.can_serve(request, memory_size) }
-  require ring.waiting_are_safe(memory_size)
-
-  spec state = ring.state(requests)
-  claim state.is_possible()
-  claim ring.limits.allows(state)
-  claim state.lies_in(memory_size)
-}
-
-// All that a save has to keep. `Ring.save` is proved against this, so the two mustn't share code.
-internal spec fn Ring.state(self, requests: [Request]) -> Save {
-  Save {
-    layout: @layout,
-    completed: @completed,
-    announced: @announced,
-    protected: @protected,
-    requests: requests.map(request => request.bare().state()),
-    waiting: @waiting_requests.map(request => request.state()),
-  }
-}
-
-spec fn BareRequest.state(self) -> SavedRequest {
-  SavedRequest {
-    tag: @tag,
-    reader: SavedStream { pieces: @readable.pieces, position: @readable.position },
-    writer: SavedStream { pieces: @writable.pieces, position: @writable.position },
-  }
 }
 
 spec fn Ring.next_tag(self, memory: [u8]) -> u32 {
