@@ -23,74 +23,26 @@ pub inline fn Ring.next(edit self, edit memory: [u8]) -> Arrival? fails BadPostC
   claim @keeps_setup(old self) and @announced == old @announced
   claim only_ring_changed(old memory, memory, @layout)
 
-  // A waiting request comes back as it was put back, whatever memory holds, and nothing else
-  // changes.
+  // A waiting request comes back as it was put back, whatever memory holds. Otherwise no post is
+  // passed over, and none is taken unless the guest has made it and has a slot for it.
   spec was_waiting = old @waiting_requests
+  spec ahead = ((old memory).load_le32(old @layout.address) - old @taken).floor_mod(1 << 32)
   claim identical(@waiting_requests, was_waiting[..max(was_waiting.size - 1, 0)])
   claim if was_waiting.last() is some(last) {
     succeeds
       and result is some(:accepted(request))
       and identical(request.bare(), last)
       and request.writer.ring_id == @id
-      and memory == old memory
-      and identical(self, Ring { ..old self, waiting_requests: @waiting_requests })
-  }
-
-  // No post is passed over, and none is taken unless the guest has made it and has a slot for it.
-  spec ahead = ((old memory).load_le32(old @layout.address) - old @taken).floor_mod(1 << 32)
-  spec asks_guest = was_waiting.is_empty()
-  claim fails == (asks_guest and ahead + old @taken - old @completed > @layout.slots)
-  claim if succeeds { (result is none) == (asks_guest and ahead == 0) }
-  claim if asks_guest and succeeds and result is not none {
-    @taken == old @taken + 1 and memory.load_le32(@layout.address + 64) == @taken % (1 << 32)
+      and @took_nothing(old self, old memory, memory)
+  } else if ahead + old @taken - old @completed > @layout.slots {
+    fails and @took_nothing(old self, old memory, memory)
+  } else if ahead == 0 {
+    succeeds and result is none and @took_nothing(old self, old memory, memory)
   } else {
-    memory == old memory and @taken == old @taken and @completed == old @completed
+    succeeds and result is some(arrival) and @took_post(old self, old memory, memory, arrival)
   }
 
-  // A rejected post is answered at once, and an accepted one isn't yet.
-  spec tag = (old self).next_tag(old memory)
-  claim if succeeds and result is some(:rejected(fault)) {
-    fault.code != 0
-      and @has_answered(memory, old @completed, Completion { tag, fault: fault.code })
-      and same_except(old memory, memory, @layout.address + 64, 8, @answer_at(old @completed), 16)
-  }
-
-  claim if asks_guest and succeeds and result is some(:accepted(request)) {
-    @completed == old @completed
-      and same_except(old memory, memory, @layout.address + 64, 4, 0, 0)
-      and request.writer.tag == tag
-      and request.writer.ring_id == @id
-      and request.writer.written() == 0
-      and request.reader.passed() == 0
-      and request.reader.remaining() + request.writer.remaining() <= @limits.max_bytes
-  }
-
-  // A post is accepted exactly when its chain is good, and then the cursors have its buffers.
-  spec buffers = (old self).next_buffers(old memory)
-  claim if asks_guest and succeeds and result is some(arrival) {
-    (arrival is :accepted(_))
-      == (buffers is some(all)
-        and chain.are_allowed(all, memory.size, @layout, @protected, @limits.max_bytes))
-  }
-
-  claim if asks_guest and succeeds and result is some(:accepted(request)) {
-    buffers is some(all)
-      and request.reader.pieces() == chain.pieces_of(all, is_writable: false)
-      and request.writer.pieces() == chain.pieces_of(all, is_writable: true)
-  }
-
-  // Whatever the guest posts, no cursor leaves its memory, and no device can write to the ring or
-  // to a protected stretch.
-  claim if asks_guest and succeeds and result is some(:accepted(request)) {
-    request.reader.memory_size() == memory.size
-      and request.writer.memory_size() == memory.size
-      and request.reader.pieces().all(piece => piece.address + piece.size <= memory.size)
-      and request.writer.pieces().all(piece => piece.address + piece.size <= memory.size)
-      and request.writer.pieces().all(piece => misses(piece, @layout))
-      and request.writer.pieces().all(piece => misses_all(piece.address, piece.size, @protected))
-  }
-
-  // So a save that holds it will restore.
+  // A save that holds the request will restore.
   claim if (old self).waiting_are_safe(memory.size)
       and succeeds
       and result is some(:accepted(request)) {

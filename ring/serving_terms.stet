@@ -3,6 +3,57 @@
 
 part of guestring
 
+// Whether memory is as it was `before`, and so is the ring, apart from which requests are waiting.
+spec fn Ring.took_nothing(self, was: Ring, before: [u8], after: [u8]) -> Bool {
+  after == before and identical(self, Ring { ..was, waiting_requests: @waiting_requests })
+}
+
+// Whether it took the oldest post, and accepted it exactly if its chain was good.
+spec fn Ring.took_post(self, was: Ring, before: [u8], after: [u8], arrival: Arrival) -> Bool {
+  is_good = was.next_buffers(before) is some(buffers)
+    and chain.are_allowed(buffers, after.size, @layout, @protected, @limits.max_bytes)
+  @taken == was.taken + 1
+    and after.load_le32(@layout.address + 64) == @taken % (1 << 32)
+    and match arrival {
+      :accepted(request) => is_good and @has_accepted(was, before, after, request)
+      :rejected(fault) => not is_good and @has_rejected(was, before, after, fault)
+    }
+}
+
+// A rejected post is answered at once.
+spec fn Ring.has_rejected(self, was: Ring, before: [u8], after: [u8], fault: Fault) -> Bool {
+  answer = Completion { tag: was.next_tag(before), fault: fault.code }
+  fault.code != 0
+    and @has_answered(after, was.completed, answer)
+    and same_except(before, after, @layout.address + 64, 8, @answer_at(was.completed), 16)
+}
+
+// An accepted post isn't answered yet. Its request has its tag, and is at the start of its buffers.
+spec fn Ring.has_accepted(self, was: Ring, before: [u8], after: [u8], request: Request) -> Bool {
+  @completed == was.completed
+    and same_except(before, after, @layout.address + 64, 4, 0, 0)
+    and request.writer.tag == was.next_tag(before)
+    and request.writer.ring_id == @id
+    and request.reader.passed() == 0
+    and request.writer.written() == 0
+    and was.next_buffers(before) is some(buffers)
+    and request.reader.pieces() == chain.pieces_of(buffers, is_writable: false)
+    and request.writer.pieces() == chain.pieces_of(buffers, is_writable: true)
+    and @confines(request, after.size)
+}
+
+// Whatever the guest posted, no cursor passes the limit or leaves its memory, and no device can
+// write to the ring or to a protected stretch. This doesn't rely on what counts as a good chain.
+spec fn Ring.confines(self, request: Request, memory_size: Int) -> Bool {
+  request.reader.remaining() + request.writer.remaining() <= @limits.max_bytes
+    and request.reader.memory_size() == memory_size
+    and request.writer.memory_size() == memory_size
+    and request.reader.pieces().all(piece => piece.address + piece.size <= memory_size)
+    and request.writer.pieces().all(piece => piece.address + piece.size <= memory_size)
+    and request.writer.pieces().all(piece => misses(piece, @layout))
+    and request.writer.pieces().all(piece => misses_all(piece.address, piece.size, @protected))
+}
+
 spec fn Ring.keeps_setup(self, before: Ring) -> Bool {
   @id == before.id
     and @layout == before.layout
