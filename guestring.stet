@@ -34,7 +34,8 @@ pub type RestoreError = save.RestoreError
 
 // What one guest may ask of the host. `max_buffers` and `max_bytes` are for each chain, and count
 // both directions together. A ring may come to hold 32 * max_slots * max_buffers bytes of copies,
-// with `max_buffers` rounded up to a power of two.
+// with `max_buffers` rounded up to a power of two, and to at least 4. Each slot also has a small
+// record of a fixed size.
 pub data Limits { max_slots: Size = 1024, max_buffers: Size = 1024, max_bytes: Size = 1 << 24 }
 
 // The guest can overwrite the counters in its memory, so the host keeps its own, which don't wrap.

@@ -11,8 +11,8 @@ import ./reader { Reader }
 import ./stream { Piece, Stream, TooShort, address_of }
 
 // The guest's tag is kept with the count, so that neither can be swapped for another request's. A
-// Writer can't be copied or dropped, which is why its request is completed or given up exactly
-// once.
+// Writer can't be copied or dropped, so its request is completed or given up once, unless a panic
+// loses it first.
 pub unique type Writer {
   internal readonly stream: Stream,
   pub readonly tag: u32,

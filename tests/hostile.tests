@@ -137,17 +137,17 @@ fn World.get_back(edit self, take expected: Expected) {
 
 fn World.next(edit self) {
   if @set_aside.pop() is some(expected) { return @get_back(expected) }
-  waiting = @host.waiting(@expected_memory)
-  is_overfull = waiting + @expected.size > @host.slots
+  untaken = @host.untaken(@expected_memory)
+  is_overfull = untaken + @expected.size > @host.slots
   arrival = @ring.next(edit @memory) catch _ {
     expect is_overfull
     return
   } else {
-    expect waiting == 0
+    expect untaken == 0
     return
   }
 
-  expect waiting > 0 and not is_overfull
+  expect untaken > 0 and not is_overfull
   var code = 0
   match take arrival {
     :accepted(request) => @requests.push(request)

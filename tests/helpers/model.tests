@@ -73,7 +73,7 @@ pub fn bytes_left(cursor: PlainCursor, passed: i128) -> List<Byte> {
 }
 
 // How far the guest's count of posts is ahead of those that were taken.
-pub fn Host.waiting(self, memory: [u8]) -> Int {
+pub fn Host.untaken(self, memory: [u8]) -> Int {
   (Int(number(memory, @address, 4)) - @taken).floor_mod(wrap)
 }
 
