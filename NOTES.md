@@ -29,7 +29,6 @@ These are the ones that SPEC.md, README.md and the pages that it links to don't 
 - The host never looks at a tag, so two posts may share one.
 - A threshold counts completions, including those of rejections. It stands for the count nearest to the host's, so it can be up to 2^31 ahead. One that's set after it was passed still gets a notification, unless one has been given since. A cleared ring's threshold of 0 asks for none until the count wraps.
 - `BadPostCount` doesn't disable the ring. Requests in flight can still complete or be put back, and `next` takes posts again if the guest mends its count.
-- README.md's console only asks for a post while its socket has room, so it only reports a bad count then.
 - Closing or abandoning a ring leaves posts that weren't taken unanswered, and drops a notification that was due but not taken.
 - A save has no empty buffers, so one that lay past the end of a smaller memory doesn't stop a restore.
 - A request is saved or put back with the reader that it has at the time. If a device has put another request's there, restoring judges that reader and the writer as one chain.

@@ -153,7 +153,7 @@ pub inline fn check_chain(
   }
 }
 
-// The claims above are written in these terms, which take their offsets and flags from README.md.
+// The claims above are written in these terms, which take their offsets and flags from LAYOUT.md.
 
 // The buffers of the chain that starts at `head`, in order. It's none if the links leave their
 // table or don't end within `max_buffers`, or if an indirect table is misshapen or leaves memory.

@@ -1,4 +1,4 @@
-test "the parts of a ring are where README.md says" {
+test "the parts of a ring are where LAYOUT.md says" {
   layout = Layout { address: 1000, slots: 4 }
   expect [layout.posted_at(), layout.threshold_at()] == [1000, 1004]
   expect [layout.taken_at(), layout.completed_at()] == [1064, 1068]

@@ -1,4 +1,4 @@
-// What a save holds, and its bytes. README.md gives the layout: a run of 64-bit numbers, and then a
+// What a save holds, and its bytes. LAYOUT.md gives the layout: a run of 64-bit numbers, and then a
 // checksum.
 
 must only panic explicitly
@@ -275,7 +275,7 @@ pub fn SavedRequest.byte_count(self) -> i128 { @reader.size() + @writer.size() }
 
 pub fn SavedRequest.buffer_count(self) -> Int { @reader.pieces.size + @writer.pieces.size }
 
-// The claims above are written in these terms, which take their layout from README.md.
+// The claims above are written in these terms, which take their layout from LAYOUT.md.
 
 pub spec fn is_save_of(bytes: [u8], save: Save) -> Bool {
   numbers = of_save(save)

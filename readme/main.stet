@@ -1,4 +1,4 @@
-// README.md's examples, so that tests can run them. One of those keeps the two the same.
+// The examples of README.md and docs/GUIDE.md, for tests to run. One of those keeps them the same.
 
 import guestring { Arrival, Limits, Request, Ring }
 import guestring/guest { Guest, readable, writable }

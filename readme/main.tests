@@ -1,4 +1,4 @@
-// Hosts copy README.md's examples, so they're held to the same rules as the package.
+// Hosts copy these examples, so they're held to the same rules as the package.
 
 import guestring { BadPostCount, OverlapsRing, Stretch }
 import random
@@ -8,12 +8,14 @@ import ../tests/helpers/machine { Fate, Machine, after_a_panic, after_fates, hal
 import ../tests/helpers/polling { expect_timely_interrupts }
 
 const readme: Str = embed "../README.md"
+const guide: Str = embed "../docs/GUIDE.md"
 const source: Str = embed "main.stet"
 
 with Console = FakeStdout.new(), Log = FakeLog.new()
 
-test "these examples are README's, word for word" {
-  blocks = readme.split_text("```").filter_map(part => part.strip_prefix("stet\n"))
+test "these examples are README's and the guide's, word for word" {
+  pages = readme + guide
+  blocks = pages.split_text("```").filter_map(part => part.strip_prefix("stet\n"))
   (_heading, code) = source.cut_text("\n\n")
   expect code == blocks.join("\n").replace("import vm/", "import ")
 }
@@ -125,7 +127,7 @@ test "a ring isn't served while an old request's reply could post on it" {
   machine.put_back(7)
   expect machine.serve_later_ring() fails AimedAtRing {}
 
-  // This is README's way to turn a yes into a no.
+  // This is the guide's way to turn a yes into a no.
   expect machine.next_tag() == 7
   machine.complete(7, status: 1)
   expect (machine.serve_later_ring() catch e { panic("{e}") }) == 0

@@ -2,7 +2,7 @@
 
 part of guestring
 
-// Returns the ring, its waiting requests and all of those in flight as bytes, which README.md lays
+// Returns the ring, its waiting requests and all of those in flight as bytes, which LAYOUT.md lays
 // out. Those in flight may be listed in any order, and go on working, as the ring does.
 pub fn Ring.save(self, requests: [Request]) -> List<u8> {
   require requests.size == @in_flight(), @owns_all(requests)

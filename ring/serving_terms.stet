@@ -1,4 +1,4 @@
-// The terms of serving.stet's claims. They take their offsets from README.md, and not from
+// The terms of serving.stet's claims. They take their offsets from LAYOUT.md, and not from
 // layout.stet, so that a slip there can't change both the code and what it's proved to do.
 
 part of guestring

@@ -6,7 +6,7 @@ import ../layout { Completion }
 import ./helpers/machine { Machine, halfway, shape }
 import ./helpers/plain_save { PlainCursor, PlainRequest, PlainSave, save_of }
 
-test "a save is laid out as README says, and has no payloads, empty buffers or ring id" {
+test "a save is laid out as LAYOUT.md says, and has no payloads, empty buffers or ring id" {
   var machine = Machine.new()
   machine.protect(512, 448)
   machine.driver.notify_after(edit machine.memory, 1)

@@ -1,4 +1,4 @@
-// A slow and plain host, written from README.md's description of the ring. It calls nothing in the
+// A slow and plain host, written from LAYOUT.md's description of the ring. It calls nothing in the
 // package, and keeps a chain as one address for each of its bytes.
 
 import ./plain_save { PlainCursor, PlainSave }

@@ -1,4 +1,4 @@
-// A slow and plain save, written from README.md's layout. It calls nothing in the package, and can
+// A slow and plain save, written from LAYOUT.md's layout. It calls nothing in the package, and can
 // hold numbers that no ring would give.
 
 // Each buffer and each stretch is an address and a size.
