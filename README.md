@@ -1,7 +1,17 @@
 # guestring
-The host side of a request ring that's shared with a virtual machine you don't trust. The guest posts chains of descriptors, each naming a stretch of its memory. This package takes a private copy of a chain, checks it, and gives your device a reader and a writer that cross the pieces in place. Requests may finish in any order, and the guest is only notified once its threshold is reached.
+This package is for writing the devices of a virtual machine that you don't trust, such as its disk or its console. It's the host's side of a request ring that lies in the guest's memory.
 
-Add it with `stet add DIR vm/guestring`, and write `may use Random` below its entry in package.stet. Each `Ring` draws one random number, to know its own requests by. This program is a device that echoes what it's sent:
+The guest asks for work by posting a chain of descriptors, each of which names a buffer in its memory. The package takes a private copy of the chain and checks it. A bad chain is rejected before your device sees it. A good one becomes a request, whose reader and writer cross the buffers without copying them. Requests may finish in any order, and the guest is only notified once the count of completions reaches a threshold that it chose.
+
+## Serving a ring
+Add the package with `stet add DIR vm/guestring`, where DIR is this folder. Then write `may use Random` below its entry in package.stet, since each `Ring` draws one random number to know its own requests by.
+
+1. Attach to the guest's ring with `Ring.new`. Guest memory is one slice, whose indexes are the guest's addresses.
+2. When the guest says that it has posted, call `ring.next` until it returns none.
+3. Use each request's reader and writer, and then pass it to `ring.complete`.
+4. Ask `ring.take_notification` whether to interrupt the guest.
+
+This whole program is a device that echoes what it's sent:
 
 ```stet
 import vm/guestring { Arrival, Limits, Request, Ring }
@@ -60,11 +70,30 @@ fn main() {
 
 demo/main.stet is a small disk that keeps requests and finishes them out of order. Build it with `stet build demo/main.stet -o tmp/demo`.
 
-## Four limits to know before you write a device
-- **Passing the right guest's memory is your duty.** Nothing detects another guest's, so a call would read that guest's bytes or write into them, with no error. `copy_from` can't move bytes between two guests.
-- **A copied reader may outlive its request.** It still works once the request is completed, put back or given up, and reads whatever the guest has put there since.
-- **A lent chunk is the guest's memory, and never scratch space.** The guest sees every byte that a `fill` writes, even those that aren't counted.
-- **A chain's readable and writable buffers may overlap.** What `copy_from` gives between them may then depend on how they're split: "abcd" can arrive as "abab". Only that guest's own data is affected.
+## Duties that nothing checks
+1. **Pass the right guest's memory to every call,** and don't let the guest run during one. Another guest's would be read or written with no error.
+2. **Check your own copy of what you read.** A payload is still the guest's, and can change between two reads.
+3. **Never use a lent chunk as scratch space,** and count what you write in it. `write_in_place` lends you the guest's memory, so the guest sees even the bytes that aren't counted.
+4. **Stop using a copied reader when you part with its request.** It would read whatever the guest has put there since.
+5. **Ask for a notification after every batch,** even if `next` failed, and deliver it.
+6. **After you put a request back, stop polling until you have room.** Then poll without being asked.
+7. **Have each of a guest's rings protect all the others.** Before you serve a new, moved or restored ring, give every ring its list, and get a no from each one's `can_write_protected`.
+8. **At a reset, end the device's tasks, and close or abandon its rings.** Don't complete what's in flight. At other times, don't drop a ring that has requests waiting, or they're never answered.
+9. **Restore a save with the guest's memory from the same moment,** and with your own limits. Serve that memory from only one ring, whether it's the saved one or a restored one.
+
+## What's proved, and what's only tested
+**These are proved** of each call, whatever is in guest memory:
+- The ring and its readers and writers stay inside the memory that you pass.
+- A post is accepted exactly when its chain is good. One that loops, leaves memory, passes your limits or could write to the ring or a protected stretch is rejected, and none of its buffers is written.
+- A request reads and writes its own buffers in order, and changing a descriptor later has no effect.
+- A completion has the request's tag and the count of bytes written. Your own `fill` for `write_in_place` is taken at its word.
+- `take_notification` says yes exactly when the guest's threshold has been newly reached.
+- A request that's put back, or saved and restored, comes back as it was.
+- No save can make `restore` panic, or give a request that leaves memory or can write its own ring.
+
+**The compiler refuses** a device that copies a request, drops one or completes one twice, though a panic can still lose one. Giving a request to the wrong ring is **checked at run time,** and panics.
+
+**These are only tested:** whole runs of calls, which are compared with a plain model, which fault is named, the time and room that restoring takes, and the examples.
 
 ## Where to read more
 - [docs/CALLS.md](docs/CALLS.md) describes each call, and says how fast the package is.

@@ -4,7 +4,8 @@
 // reader and writer, and passes it to `Ring.complete`, at once or after later ones. If it can't
 // finish yet, `Ring.put_back` keeps the request for the next call of `next`. On a reset,
 // `Ring.close` gives up the requests that are left, as does `Ring.abandon` if some may be missing.
-// `Ring.save` and `Ring.restore` carry a ring and its requests to another process.
+// `Ring.save` and `Ring.restore` carry a ring and its requests to another process. The calls are in
+// ring/, with a file for each job.
 //
 // Guest memory is one slice, whose indexes are the guest's addresses. Pass the same guest's memory
 // to every call. It may grow, but not shrink.

@@ -1,5 +1,5 @@
 # Calls
-Guest memory is one slice, whose indexes are the guest's addresses, with no holes and no memory barriers. Pass the same guest's memory to every call. It may grow, but not shrink. The guest may change it between calls, but not during one, so this doesn't suit a guest that's running on another core.
+Guest memory is one slice, whose indexes are the guest's addresses, with no holes and no memory barriers. It may grow, but not shrink. The guest may change it between calls, but not during one, so this doesn't suit a guest that's running on another core.
 
 | Call | What it does |
 |-|-|
@@ -9,7 +9,7 @@ Guest memory is one slice, whose indexes are the guest's addresses, with no hole
 | `ring.place()` | Returns the `Stretch { address, size }` that the ring takes up. |
 | `ring.next(edit memory)` | Takes the oldest post, and returns `:accepted(request)`, `:rejected(fault)` or none. A rejected post has already been answered. It fails with `BadPostCount` if the guest's count is impossible. While any request is waiting, it returns one of those instead. |
 | `ring.complete(edit memory, request, status)` | Answers a request, with the count that its writer kept. |
-| `ring.take_notification(memory)` | Says whether to interrupt the guest. Call it after each batch of the two above, even if `next` failed. |
+| `ring.take_notification(memory)` | Says whether to interrupt the guest. A notification may be due after either of the two calls above, even if `next` failed. |
 | `ring.put_back(request)` | Hands a request in flight back to the ring, where it waits for `next`. It panics if the request is another ring's. |
 | `ring.close(requests)` | Uses up the ring, and gives up its requests. You list those in flight, in any order, and not those that are waiting. It panics if one is missing, or is another ring's. |
 | `ring.abandon(requests)` | Does the same with whichever requests in flight you still have, and returns how many were missing. It panics if one is another ring's. |
@@ -23,7 +23,11 @@ Guest memory is one slice, whose indexes are the guest's addresses, with no hole
 | `writer.write`, `copy_from` | Write your bytes, or move some straight from a reader. |
 | `remaining()`, `writer.written()`, `writer.tag`, `writer.ring_id` | Say where a cursor is, which post it's for, and the `id` of the ring that it came from. |
 
-A cursor that's asked for more than it has left fails with `TooShort`, and changes nothing. Only descriptors are copied, so a payload can change between two reads: check your own copy of a field.
+A cursor that's asked for more than it has left fails with `TooShort`, and changes nothing. Only descriptors are copied, and not payloads.
+
+- A reader can be copied. The copy still works once its request is completed, put back or given up.
+- A chain's readable and writable buffers may overlap. What `copy_from` gives between them may then depend on how they're split: "abcd" can arrive as "abab". Only that guest's own data is affected.
+- `copy_from` takes one memory, so it can't move bytes between two guests.
 
 ## Speed
 Once its lists have grown, a ring doesn't allocate. bench/main.stet times the host's whole share of a request, with the data in the cache. These are from one x86-64 core:
@@ -39,6 +43,6 @@ Those rings protect nothing. One that does looks each writable buffer up in a so
 
 `can_write_protected` looks up each buffer that a writer has left in that same index.
 
-Putting a request back and getting it again copies nothing of its chain, so it takes the same time however long that is. Allowing for it costs every request about 2 ns, which only shows in the table's first row.
+Putting a request back and getting it again copies nothing of its chain, so it takes the same time however long that is. Allowing for it costs every request about 2 ns, which only shows in the table's first row. Apart from that, protecting, closing, saving and putting back cost nothing to a host that doesn't use them.
 
 The largest requests that the default limits allow, 1024 of 1024 buffers each, make a save of 17 MB. Saving takes about 80 ms, and restoring 15 ms. Restoring reads the save in a few passes, and sorts its stretches.

@@ -52,11 +52,11 @@ These hold whatever is in guest memory. Each is about one call, unless it names 
 **Refused by the compiler:** a program that copies a request, drops one, completes one twice, or makes or retags a writer, and one that uses a closed or abandoned ring, uses a request that it gave up or put back, gives up one that it completed, or lists one twice in a save. test/misuse.sh tries each of those. The compiler does let you drop a ring, with the requests that wait on it, and keep a copy of a request's reader.
 
 **Only tested**
-- Whole runs of calls. That includes closing with several requests, abandoning after a panic, this page's examples, that two rings which protect each other go idle, and that a guest gets the same answers after a restore, or when a request waits through other calls.
-- Which fault is named in a chain or a save, and the faults' numbers.
+- Whole runs of calls. That includes closing with several requests, abandoning after a panic, the examples in README.md and GUIDE.md, that two rings which protect each other go idle, and that a guest gets the same answers after a restore, or when a request waits through other calls.
+- Which fault is named in a chain or a save, the faults' numbers, and the words for some errors.
 - That a save which is cut short, padded or impossible is refused, and that restoring takes time and room in proportion to the save's size.
 - The default `Limits`, the values that the proof of `copy_from` leaves out, and the stand-in guest.
 
-Besides examples, the tests in tests/ compare the package with a plain host, while a guest scribbles on its ring and reboots, and saves are restored or forged. test/sizes.stet moves chunks of up to 8 MiB through the built code, and test/largest.stet runs the largest ring, chains and saves.
+Besides examples, the tests in tests/ compare the package with a plain host, while a guest scribbles on its ring and reboots, and saves are restored or forged. test/sizes.stet moves chunks of up to 8 MiB through the built code, and test/largest.stet runs the largest ring, chains and saves. test/new_project.sh tries the examples in a new project.
 
 **Checked at run time,** with a panic: that the memory still holds the ring, and hasn't shrunk since a cursor's request was accepted, that each chunk `write_in_place` lends is in it, that `fill` counts no more than its chunk, that `close` and `save` are given every request in flight, and that a request is completed, put back, saved, asked about or given up on the `Ring` that it came from, and not on one that replaced it, on one that was restored from it, or on another guest's. A ring knows its own requests by a random 63-bit id.
