@@ -84,11 +84,11 @@ demo/main.stet is a small disk that keeps requests and finishes them out of orde
 ## What's proved, and what's only tested
 **These are proved** of each call, whatever is in guest memory:
 - The ring and its readers and writers stay inside the memory that you pass.
-- A post is accepted exactly when its chain is good. One that loops, leaves memory, passes your limits or could write to the ring or a protected stretch is rejected, and none of its buffers is written.
+- A post is accepted exactly when its chain is good. One that loops, leaves memory, passes your limits or could write to the ring or a protected stretch is rejected, and nothing outside the ring is written.
 - A request reads and writes its own buffers in order, and changing a descriptor later has no effect.
 - A completion has the request's tag and the count of bytes written. Your own `fill` for `write_in_place` is taken at its word.
 - `take_notification` says yes exactly when the guest's threshold has been newly reached.
-- A request that's put back, or saved and restored, comes back as it was.
+- A request that's put back comes back as it was, and a restored one is just what its save holds.
 - No save can make `restore` panic, or give a request that leaves memory or can write its own ring.
 
 **The compiler refuses** a device that copies a request, drops one or completes one twice, though a panic can still lose one. Giving a request to the wrong ring is **checked at run time,** and panics.
